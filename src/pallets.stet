@@ -1,0 +1,80 @@
+// The freight, as the pallet list describes it.
+import csv
+import ./truck { Length, heaviest_kg }
+
+pub type Weight = Int where 1 <= it <= heaviest_kg
+pub type Stop = Int where it >= 1  // The lowest number is delivered first.
+
+pub data Pallet {
+  id: Text,
+  length_mm: Length,  // Along the trailer, unless the pallet is turned.
+  width_mm: Length,
+  weight_kg: Weight,
+  stop: Stop,
+  can_turn: Bool = true,
+}
+
+// Returns the stops in the order that they're made.
+pub fn stops(pallets: [Pallet]) -> List<Stop> {
+  var found = pallets.map(pallet => pallet.stop)
+  found.sort()
+  found.dedup()
+  found
+}
+
+data Line {
+  id: Id,
+  length_mm: Length,
+  width_mm: Length,
+  weight_kg: Weight,
+  stop: Stop,
+  can_turn: Text = "",
+}
+
+Line is csv.Csv
+
+type Id = Text
+  where not it.is_empty(), "can't be blank",
+    not it.chars.any(c => c.is_unsafe_to_print() or c is '\n' | '\t'),
+    "can't have a control character"
+
+pub data BadList { message: Text }
+
+BadList is Shown {
+  fn text(self) -> Text { @message }
+}
+
+// Reads a pallet list, which has a header and then a line for each pallet.
+pub fn parse(text: Str) -> List<Pallet> {
+  var reader = csv.named_reader(text, csv.guess_separator(text))
+  reader.rename_columns(name => name.trim().lower_ascii())
+
+  // A misspelled can_turn would otherwise be ignored, and its pallets turned.
+  known = csv.column_names<Line>()
+  if reader.names.first_where(name => not known.has(name)) is some(name) {
+    fail BadList { message: "unknown column \"{name}\": the columns are {known.join(", ")}" }
+  }
+
+  var pallets = List<Pallet>(), ids = Set<Text>()
+  while reader.next() {
+    if reader.row.all(cell => cell.is_blank()) { continue }
+    line = reader.decode<Line>(csv.RecordOptions { allow_missing: ["can_turn"], trim_cells: true })
+    if ids.has(line.id) {
+      fail BadList { message: "line {reader.line}: {line.id} is listed twice" }
+    }
+
+    ids.add(line.id)
+
+    can_turn = match line.can_turn.lower_ascii() {
+      "" | "yes" => true
+      "no" => false
+      else => fail BadList { message: "line {reader.line}: can_turn must be yes or no" }
+    }
+
+    Line { id, length_mm, width_mm, weight_kg, stop, .. } = take line
+    pallets.push(Pallet { id, length_mm, width_mm, weight_kg, stop, can_turn })
+  }
+
+  if pallets.is_empty() { fail BadList { message: "no pallets are listed" } }
+  pallets
+}

@@ -1,0 +1,46 @@
+const header = "id,length_mm,width_mm,weight_kg,stop,can_turn\n"
+
+fn refusal(text: Str) -> Text {
+  _ = parse(text) catch e { return "{e}" }
+  "accepted"
+}
+
+test "a list is read" {
+  expect parse("{header}A,1200,800,500,2,\nB,1000,900,40,1,No\n") == [
+    Pallet { id: "A", length_mm: 1200, width_mm: 800, weight_kg: 500, stop: 2 },
+    Pallet { id: "B", length_mm: 1000, width_mm: 900, weight_kg: 40, stop: 1, can_turn: false },
+  ]
+}
+
+test "a spreadsheet's list is read, in any order of columns and without can_turn" {
+  expect parse("\u{feff}Stop; ID ;weight_kg;width_mm;length_mm\r\n3; Å 1 ;500;800;1200\r\n;;;;\r\n")
+    == [Pallet { id: "Å 1", length_mm: 1200, width_mm: 800, weight_kg: 500, stop: 3 }]
+}
+
+test "a bad line is refused, with its number" () {
+  bad = each(
+    "B,0,800,500,1,",
+    "B,1200,100001,500,1,",
+    "B,1200,800,0,1,",
+    "B,1200,800,12.5,1,",
+    "B,1200,800,500,0,",
+    "B,1200,800,500,1,maybe",
+    "B,1200,800",
+    " ,1200,800,500,1,",
+    "\u{1b}[2J,1200,800,500,1,",
+    "\"B\nC\",1200,800,500,1,",
+    "A,1200,800,500,1,",
+  )
+  expect refusal("{header}A,1200,800,500,1,yes\n{bad}\n").contains("line 3")
+}
+
+test "a column that's misspelled or missing is refused" {
+  expect refusal(header.replace("can_turn", "can_trun")).contains(`unknown column "can_trun"`)
+  expect refusal("id,length_mm,width_mm,weight_kg\nA,1,1,1\n").contains("stop")
+}
+
+test "an empty list is refused" { expect refusal(each("", header)) == "no pallets are listed" }
+
+test "stops are made in rising order, and their numbers may skip" {
+  expect stops(parse("{header}A,1,1,1,30,\nB,1,1,1,5,\nC,1,1,1,30,\n")) == [5, 30]
+}

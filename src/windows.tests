@@ -1,0 +1,60 @@
+import ./samples { pallet, round_truck }
+import ./truck { Axle, Tractor }
+
+// 20,000 kg may put 10,000 on the drive axles, and so 11,111 on the kingpin, and 10,600 on the
+// trailer's axles. That's a center from 5,444.4 to 6,300 mm.
+test "a window that was worked by hand" {
+  holes = usable_holes(round_truck(), [pallet(weight_kg: 20_000)])
+  expect holes[0].windows == [Window { least: 217_777_778, most: 2 * 20_000 * 6_300 }]
+}
+
+type Load = Int where 0 <= it <= 25_000
+
+test "a window has exactly the legal moments" (kg: Load, is_over_drive_axles: Bool) {
+  var truck = round_truck()
+  if is_over_drive_axles {
+    truck.tractor = Tractor { wheelbase_mm: 5_000, fifth_wheel_mm: 0 }
+  }
+
+  hole_mm = each(11_000, 12_000)
+  legal = window(truck, hole_mm, kg)
+  for moment in [0, 14_000 * kg, legal.least - 1, legal.least, legal.most, legal.most + 1] {
+    if not 0 <= moment <= 28_000 * kg { continue }
+    is_legal = axles.weigh(truck, hole_mm, Freight { kg, moment }).first_outside(truck) is none
+    expect is_legal == (legal.least <= moment <= legal.most)
+  }
+}
+
+test "a pallet that only fits if it's turned has to be allowed to turn" {
+  wide = Pallet { ..pallet(), width_mm: 2_501 }
+  expect usable_holes(round_truck(), [wide]).size == 2
+  expect usable_holes(round_truck(), [Pallet { ..wide, can_turn: false }]) fails :too_big("P")
+  expect usable_holes(round_truck(), [Pallet { ..wide, length_mm: 2_501 }]) fails :too_big("P")
+}
+
+test "too much weight or area is impossible" {
+  expect usable_holes(round_truck(), [pallet(weight_kg: 21_601)]) fails :too_heavy(36_001, 36_000)
+  expect usable_holes(round_truck(), List.filled(30, pallet(weight_kg: 1))) fails :too_much_floor
+}
+
+test "a load under the total limit may still be too much for the axles" {
+  truck = Truck { ..round_truck(), max_total_kg: 40_000 }
+  expect usable_holes(truck, [pallet(weight_kg: 23_000)]) fails :unbalanced(0)
+}
+
+test "a hole has to suit every leg, including the empty one" {
+  var truck = Truck {
+    ..round_truck(),
+    trailer: Axle { empty_kg: 4_400, min_kg: 4_200, max_kg: 15_000 },
+  }
+
+  expect usable_holes(truck, [pallet()]).map(hole => hole.mm) == [11_000]
+
+  // Only the first hole suits the empty truck, and only the second suits a floor full of lead.
+  truck.floor.length_mm = 12_400
+  slab = Pallet { ..pallet(weight_kg: 20_500), length_mm: 12_400, can_turn: false }
+  expect usable_holes(truck, [slab]) fails :no_common_hole
+
+  truck.trailer.min_kg = 4_401
+  expect usable_holes(truck, [pallet(stop: 4)]) fails :unbalanced(4)
+}

@@ -27,8 +27,9 @@ pub fn Score.is_legal(self) -> Bool { @overhang_mm == 0 and @miss_kg == 0.0 }
 // Returns how far the order is from being legal, where a millimeter counts as a kilogram.
 pub fn Score.distance(self) -> F64 { F64(@overhang_mm) + @miss_kg }
 
+// Fitting the floor comes first, so that a load which fits is never said to be too long.
 pub fn Score.beats(self, other: Score) -> Bool {
-  (@distance(), @flaws) < (other.distance(), other.flaws)
+  (@overhang_mm, @miss_kg, @flaws) < (other.overhang_mm, other.miss_kg, other.flaws)
 }
 
 pub type Judge {

@@ -1,0 +1,108 @@
+// Looks for a plan by simulated annealing. The seeds are fixed, so one load always gets one plan.
+import random
+import ./axles { Group }
+import ./judge { Judge, Score }
+import ./moves
+import ./pallets { Pallet }
+import ./plan { Plan }
+import ./rows { Slot }
+import ./stowage { Placed }
+import ./truck { Mm, Truck }
+
+pub type Effort = Int where 1 <= it <= 1_000
+
+// The search gave up, though a plan may exist. This is what was wrong with its best try.
+pub type NotFound = too_long(overhang_mm: Int) | axle(after_stop: Int, group: Group, excess_kg: Int)
+
+const steps_per_round = 40_000
+const tidy_rounds = 6
+const rescue_rounds = 30
+
+data Attempt { slots: List<Slot>, score: Score }
+
+// How a round cools. A temperature is the cost, in braces, of a worse order that's often accepted.
+data Cooling { hot: F64, cold: F64, tidiness: F64 }
+
+const tidy = Cooling { hot: 1.5, cold: 0.01, tidiness: 1.0 }
+const rescue = Cooling { hot: 2.0, cold: 0.05, tidiness: 0.02 }
+const polish = Cooling { hot: 0.3, cold: 0.002, tidiness: 1.0 }
+
+// Fails with Impossible or NotFound.
+pub fn find_plan(truck: Truck, listed: [Pallet], effort: Effort = 1) -> Plan {
+  require listed.size > 0
+  claim if succeeds {
+    result.truck == truck and is_permutation(result.load.map(placed => placed.pallet), listed)
+  }
+
+  best = best_attempt(truck, listed, effort)
+  hole_mm = best.score.hole_mm
+  load = rows.place(truck.floor, listed, best.slots)
+  if best.score.overhang_mm > 0 { fail NotFound.too_long(best.score.overhang_mm) }
+  if not best.score.is_legal() { fail first_bad_axle(truck, listed, hole_mm, load) }
+
+  Plan.of(truck, listed, hole_mm, load) else panic("an order that scores as legal breaks a rule")
+}
+
+fn best_attempt(truck: Truck, listed: [Pallet], effort: Effort) -> Attempt {
+  var judge = Judge.new(truck, listed)
+  starts = [false, true].map(is_dense => moves.first_order(truck.floor, listed, is_dense))
+  var best = Attempt { slots: starts[0], score: judge.score(starts[0]) }
+
+  // If no tidy round finds a legal order, later ones look for any, however many braces it needs.
+  for round in 0..(tidy_rounds + rescue_rounds) * effort {
+    is_tidy = round < tidy_rounds * effort
+    if not is_tidy and best.score.is_legal() { break }
+    found = anneal(edit judge, starts[round % 2], if is_tidy { tidy } else { rescue }, round)
+    if found.score.beats(best.score) { best = found }
+  }
+
+  for round in 0..2 * effort { best = anneal(edit judge, best.slots, polish, round) }
+  best
+}
+
+// Returns the best order that it passes, which is no worse than `start`.
+fn anneal(edit judge: Judge, start: [Slot], cooling: Cooling, seed: Int) -> Attempt {
+  var rng = random.new(seed)
+  var current = Attempt { slots: copy start, score: judge.score(start) }
+  var best = current, trial = copy start
+
+  var temperature = cooling.hot
+  decay = (cooling.cold / cooling.hot).pow(1.0 / F64(steps_per_round))
+  for _ in 0..steps_per_round {
+    trial.clear()
+    trial.extend(current.slots)
+    moves.change(judge.truck.floor, judge.listed, edit trial, edit rng)
+    if rng.chance(0.2) {
+      moves.change(judge.truck.floor, judge.listed, edit trial, edit rng)
+    }
+
+    score = judge.score(trial)
+    if score.beats(best.score) { best = Attempt { slots: trial, score } }
+
+    rise = energy(score, cooling, temperature) - energy(current.score, cooling, temperature)
+    if rise <= 0.0 or rng.float() < (-rise / temperature).exp() {
+      swap(edit current.slots, edit trial)
+      current.score = score
+    }
+
+    temperature *= decay
+  }
+
+  best
+}
+
+// A hot search passes freely through illegal orders, and a cold one is driven out of them.
+fn energy(score: Score, cooling: Cooling, temperature: F64) -> F64 {
+  cooling.tidiness * score.flaws + 0.01 * score.distance() / temperature.sqrt()
+}
+
+fn first_bad_axle(truck: Truck, listed: [Pallet], hole_mm: Mm, load: [Placed]) -> NotFound {
+  for after_stop in [0] + pallets.stops(listed).map(stop => Int(stop)) {
+    weights = axles.weigh(truck, hole_mm, plan.freight_aboard(load, after_stop))
+    if weights.first_outside(truck) is some(group) {
+      return :axle(after_stop, group, weights.excess_kg(truck, group))
+    }
+  }
+
+  panic("an order that misses a window has every axle within its limits")
+}

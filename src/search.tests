@@ -1,0 +1,66 @@
+import ./planted
+import ./samples { pallet, round_truck }
+import ./truck { Floor }
+
+fn on_floor(length_mm: Int, width_mm: Int) -> Truck {
+  Truck { ..round_truck(), floor: Floor { length_mm, width_mm } }
+}
+
+fn turned_count(plan: Plan) -> Int { plan.load.count(placed => placed.is_turned) }
+
+// Checks a plan's weights against a second working of the statics, in floating point.
+fn expect_true_weights(plan: Plan) {
+  for leg in plan.legs {
+    aboard = plan.load.filter(placed => placed.pallet.stop > leg.after_stop)
+    freight = aboard.map(p => (Int(p.pallet.weight_kg), F64(p.front + p.rear()) / 2.0))
+    reading = planted.scale_reading(plan.truck, plan.hole_mm, freight)
+    for at, group in Group.all { expect (reading[at] - F64(leg.shown.on(group))).abs() < 1.0 }
+  }
+}
+
+test "a plan is found where one was planted, with 5 kg and no floor to spare" {
+  set_time_limit(120s)
+  load = planted.plant(each(0..16), spare_kg: 5)
+  expect_true_weights(find_plan(load.truck, load.listed))
+}
+
+test "a light load starts at the front wall, and isn't turned for nothing" {
+  plan = find_plan(on_floor(14_000, 2_050), List.filled(4, pallet(weight_kg: 300)))
+  expect plan.load.map(placed => placed.front) == [0, 0, 1_200, 1_200]
+  expect turned_count(plan) == 0
+}
+
+test "pallets are turned to fit, unless they mustn't be" {
+  light = pallet(weight_kg: 300)
+  expect turned_count(find_plan(round_truck(), List.filled(28, light))) == 28
+  expect find_plan(
+    round_truck(),
+    List.filled(24, Pallet { ..light, can_turn: false }),
+  ) fails :too_long(400)
+}
+
+test "where two turned pallets won't fit abreast, one lane is turned" {
+  plan = find_plan(on_floor(12_000, 2_300), List.filled(22, pallet(weight_kg: 300)))
+  expect turned_count(plan) == 12
+}
+
+test "the slider is moved when only another hole will do" {
+  slab = Pallet { ..pallet(weight_kg: 20_500), length_mm: 12_400, can_turn: false }
+  expect find_plan(on_floor(12_400, 2_500), [slab]).hole_mm == 12_000
+}
+
+// At departure, the load behind the trailer's axles would make it legal to start at the front wall.
+test "the last stop's freight is set back if it would overload an axle once it's alone" {
+  last = Pallet { ..pallet(stop: 2, weight_kg: 12_000), width_mm: 2_500, can_turn: false }
+  first = Pallet { ..last, stop: 1, weight_kg: 6_000 }
+  plan = find_plan(round_truck(), [first, last])
+  expect plan.load[0].pallet.stop == 2 and plan.load[0].front > 1_000
+  expect_true_weights(plan)
+}
+
+// The heavy crate has to stand back from the nose, but the long one behind it leaves no room.
+test "a search that gives up says which axle was over, and when" {
+  heavy = Pallet { ..pallet(stop: 2, weight_kg: 12_000), width_mm: 2_500, can_turn: false }
+  long = Pallet { ..heavy, stop: 1, weight_kg: 1, length_mm: 12_800 }
+  expect find_plan(round_truck(), [heavy, long]) fails :axle(0, :steer | :drive, _)
+}

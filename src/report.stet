@@ -1,0 +1,111 @@
+// What the planner reads: a plan, or why there isn't one.
+import unicode
+import ./axles { Group }
+import ./plan { Leg, Plan }
+import ./search { NotFound }
+import ./stowage { Placed }
+import ./windows { Impossible }
+
+pub fn of_plan(plan: Plan) -> Text {
+  [summary(plan), weight_table(plan), loading_table(plan.load)].join("\n")
+}
+
+fn summary(plan: Plan) -> Text {
+  count = plan.load.size.with_noun("pallet", "pallets")
+  kg = plan.load.sum(placed => Int(placed.pallet.weight_kg)).with_commas()
+  stops = (plan.legs.size - 1).with_noun("stop", "stops")
+  holes = plan.truck.slider.holes_mm
+  hole = holes.find(plan.hole_mm) else panic("a plan uses one of the slider's holes")
+  "Load plan: {count}, {kg} kg, {stops}\n"
+    + "Rear axles: hole {hole + 1} of {holes.size}, {plan.hole_mm.with_commas()} mm from the front wall\n"
+}
+
+fn leg_name(after_stop: Int) -> Text {
+  if after_stop == 0 { "At departure" } else { "After stop {after_stop}" }
+}
+
+fn weight_table(plan: Plan) -> Text {
+  truck = plan.truck
+  var lines: List<List<Text>> = [["", "Steer", "Drive", "Trailer", "Total", "Freight's center"]]
+  for leg in plan.legs {
+    weights = [leg.shown.steer, leg.shown.drive, leg.shown.trailer, leg.total_kg]
+    lines.push([leg_name(leg.after_stop)] + with_commas(weights) + [sideways_center(plan, leg)])
+  }
+
+  limits = Group.all.map(group => group.axle(truck))
+  lines.push(["Maximum"] + with_commas(limits.map(axle => Int(axle.max_kg)) + [truck.max_total_kg]))
+  if limits.any(axle => axle.min_kg > 0) {
+    lines.push(["Minimum"] + with_commas(limits.map(axle => Int(axle.min_kg))))
+  }
+
+  "AXLE WEIGHTS (kg)\n"
+    + unicode.format_table(lines, [:left, :right, :right, :right, :right, :left])
+}
+
+// Says how far the freight's center is from the trailer's center line. No limit applies to it.
+fn sideways_center(plan: Plan, leg: Leg) -> Text {
+  aboard = plan.load.filter(placed => placed.pallet.stop > leg.after_stop)
+  if aboard.is_empty() { return "empty" }
+
+  width = plan.truck.floor.width_mm
+  moment = aboard.sum(placed => placed.pallet.weight_kg * (placed.left + placed.right() - width))
+  mm = moment / (2 * aboard.sum(placed => Int(placed.pallet.weight_kg)))
+  if mm == 0 {
+    "in the middle"
+  } else {
+    "{mm.abs().with_commas()} mm {if mm < 0 { "left" } else { "right" }}"
+  }
+}
+
+fn loading_table(load: [Placed]) -> Text {
+  var lines: List<List<Text>> = [
+    ["#", "Pallet", "Stop", "kg", "From front", "From left", "Along", "Across", "Turned"],
+  ]
+
+  for at, placed in load {
+    pallet = placed.pallet
+    along = placed.rear() - placed.front
+    across = placed.right() - placed.left
+    lines.push(
+      ["{at + 1}", pallet.id, "{pallet.stop}"]
+        + with_commas([pallet.weight_kg, placed.front, placed.left, along, across])
+        + [if placed.is_turned { "yes" } else { "no" }]
+    )
+  }
+
+  "LOADING ORDER (mm)\n" + unicode.format_table(lines, [
+    :right,
+    :left,
+    :right,
+    :right,
+    :right,
+    :right,
+    :right,
+    :right,
+    :left,
+  ])
+}
+
+fn with_commas(numbers: [Int]) -> List<Text> { numbers.map(number => number.with_commas()) }
+
+pub fn of_impossible(reason: Impossible) -> Text {
+  "no plan is possible: " + match reason {
+    :too_big(id) => "pallet {id} doesn't fit on the floor"
+    :too_much_floor => "the pallets cover more area than the floor has"
+    :too_heavy(total_kg, max_kg) => "the vehicle would weigh {total_kg.with_commas()} kg, and its limit is {max_kg.with_commas()} kg"
+    :unbalanced(after_stop) => "{leg_name(after_stop).lower_ascii()}, an axle is outside its limits wherever the freight and the slider are"
+    :no_common_hole => "no one hole of the slider keeps the axles within their limits on every leg"
+  }
+}
+
+pub fn of_not_found(reason: NotFound) -> Text {
+  flaw = match reason {
+    :too_long(overhang_mm) => "was {overhang_mm.with_commas()} mm too long for the floor"
+    :axle(after_stop, group, excess_kg) => {
+      side = if excess_kg > 0 { "over" } else { "under" }
+      "left the {group.label} {excess_kg.abs().with_commas()} kg {side} the limit {leg_name(after_stop).lower_ascii()}"
+    }
+  }
+
+  "no plan was found: the best try {flaw}. A higher --effort searches longer"
+}

@@ -6,6 +6,8 @@ import ./windows { Hole }
 
 // What each flaw of a legal plan costs, in braces. Only their sizes next to each other matter.
 const lengthwise_gap = 2.0  // It needs a bulkhead across the row.
+const uneven_row = 0.3      // It's packed to one wall.
+const odd_gap = 0.02        // It isn't a round number to measure out.
 const turned_pallet = 0.02  // Enough that no pallet is turned for nothing.
 const lopsided_kg = 0.005   // For weight that's moved from one side's wheels to the other's.
 const tight_kg = 0.015      // For each kilogram short of `wanted_spare_kg`.
@@ -51,7 +53,7 @@ pub fn Judge.score(edit self, slots: [Slot]) -> Score {
   worst_side_kg = @add_up_legs(slots)
   (hole_mm, miss_kg, spare_kg) = @best_hole()
 
-  flaws = @layout.rows.sum(row => @bracing(row))
+  flaws = @layout.rows.sum(row => @bracing(row) + awkwardness(row, slots[row.first]))
     + turned_pallet * F64(slots.count(slot => slot.is_turned))
     + lopsided_kg * worst_side_kg
     + tight_kg * (wanted_spare_kg - spare_kg.clamp(0.0, wanted_spare_kg))
@@ -125,4 +127,9 @@ fn Judge.bracing(self, row: Row) -> F64 {
   if row.gap_mm > 0 { braces += lengthwise_gap }
   if spots.any(spot => (spot.rear - lead.rear).abs() > allowed) { braces += 1.0 }
   braces
+}
+
+fn awkwardness(row: Row, lead: Slot) -> F64 {
+  (if lead.packing is :to_wall { uneven_row } else { 0.0 })
+    + (if row.gap_mm % 50 != 0 { odd_gap } else { 0.0 })
 }

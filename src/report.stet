@@ -1,13 +1,14 @@
 // What the planner reads: a plan, or why there isn't one.
 import unicode
 import ./axles { Group }
+import ./braces { Gap }
 import ./plan { Leg, Plan }
 import ./search { NotFound }
 import ./stowage { Placed }
 import ./windows { Impossible }
 
 pub fn of_plan(plan: Plan) -> Text {
-  [summary(plan), weight_table(plan), loading_table(plan.load)].join("\n")
+  [summary(plan), weight_table(plan), loading_table(plan.load), brace_list(plan)].join("\n")
 }
 
 fn summary(plan: Plan) -> Text {
@@ -84,6 +85,35 @@ fn loading_table(load: [Placed]) -> Text {
     :right,
     :left,
   ])
+}
+
+// Lists each gap on the leg where it first opens.
+fn brace_list(plan: Plan) -> Text {
+  var text = "BRACES (gaps over {plan.truck.max_gap_mm.with_commas()} mm)\n", braced = List<Gap>()
+  for leg in plan.legs.first_items(plan.legs.size - 1) {
+    gaps = braces.on_leg(plan.truck, plan.load, leg.after_stop)
+    opened = gaps.filter(gap => not braced.has(gap))
+    text += "{leg_name(leg.after_stop)}{if leg.after_stop == 0 { "" } else { ", add" }}:"
+    text += if opened.is_empty() { " none\n" } else { "\n" }
+    for gap in opened {
+      text += "{gap.span.size().with_commas().pad_start(8)} mm  {describe(gap)}\n"
+    }
+
+    braced = gaps
+  }
+
+  text
+}
+
+fn describe(gap: Gap) -> Text {
+  (near_wall, far_wall) = match gap.direction {
+    :lengthwise => ("the front wall", "the door")
+    :sideways => ("the left wall", "the right wall")
+  }
+
+  before = if gap.before is some(at) { "#{at + 1}" } else { near_wall }
+  after = if gap.after is some(at) { "#{at + 1}" } else { far_wall }
+  "{gap.direction.name.pad_end(10)}  between {before} and {after}"
 }
 
 fn with_commas(numbers: [Int]) -> List<Text> { numbers.map(number => number.with_commas()) }

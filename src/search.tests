@@ -64,3 +64,11 @@ test "a search that gives up says which axle was over, and when" {
   long = Pallet { ..heavy, stop: 1, weight_kg: 1, length_mm: 12_800 }
   expect find_plan(round_truck(), [heavy, long]) fails :axle(0, :steer | :drive, _)
 }
+
+test "where it's free to choose, rows go to both walls and a gap is a round number" {
+  listed = List.filled_by(8, at => pallet(weight_kg: 2_000 + 10 * at))
+  plan = find_plan(round_truck(), listed)
+  expect plan.load.all(placed => placed.left == 0 or placed.right() == 2_500)
+  expect plan.load[7].rear() > 4_800  // So there's a gap somewhere.
+  expect plan.load.all(placed => placed.front % 50 == 0)
+}

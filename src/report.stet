@@ -2,13 +2,15 @@
 import unicode
 import ./axles { Group }
 import ./braces { Gap }
+import ./diagram
 import ./plan { Leg, Plan }
 import ./search { NotFound }
 import ./stowage { Placed }
 import ./windows { Impossible }
 
 pub fn of_plan(plan: Plan) -> Text {
-  [summary(plan), weight_table(plan), loading_table(plan.load), brace_list(plan)].join("\n")
+  floor = "FLOOR AT DEPARTURE (from above; a gap to brace is shown as :::)\n" + diagram.draw(plan)
+  [summary(plan), weight_table(plan), floor, loading_table(plan.load), brace_list(plan)].join("\n")
 }
 
 fn summary(plan: Plan) -> Text {

@@ -6,6 +6,7 @@ import ./windows { Hole }
 
 // What each flaw of a legal plan costs, in braces. Only their sizes next to each other matter.
 const lengthwise_gap = 2.0  // It needs a bulkhead across the row.
+const gap_meter = 0.15      // A long gap is harder to brace than a short one.
 const uneven_row = 0.3      // It's packed to one wall.
 const odd_gap = 0.02        // It isn't a round number to measure out.
 const turned_pallet = 0.02  // Enough that no pallet is turned for nothing.
@@ -124,7 +125,10 @@ fn Judge.bracing(self, row: Row) -> F64 {
   }
 
   // Even a small gap counts, or many would add up to a loose load.
-  if row.gap_mm > 0 { braces += lengthwise_gap }
+  if row.gap_mm > 0 {
+    braces += lengthwise_gap + gap_meter * F64(row.gap_mm) / 1_000.0
+  }
+
   if spots.any(spot => (spot.rear - lead.rear).abs() > allowed) { braces += 1.0 }
   braces
 }

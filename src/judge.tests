@@ -37,3 +37,9 @@ test "a legal order beats a tidier one that isn't" {
   spaced = score_of(listed, [Slot { pallet: 0, gap_mm: 5_000 }])
   expect spaced.is_legal() and spaced.beats(score_of(listed, [Slot { pallet: 0 }]))
 }
+
+test "a shorter gap scores better, once there's enough weight to spare" {
+  listed = [pallet(weight_kg: 12_000)]
+  near = score_of(listed, [Slot { pallet: 0, gap_mm: 3_000 }])
+  expect near.is_legal() and near.beats(score_of(listed, [Slot { pallet: 0, gap_mm: 5_000 }]))
+}

@@ -86,3 +86,47 @@ test "a reader that goes away ends the tool with 141" with scenarios {
     expect process.wait_for_exit(1m) == 141
   })
 }
+
+// A digit often leaves the input valid, but with an odd number in it.
+type Damage = cut | byte(u8) | digit(u8)
+
+// Changes one byte of a valid input, or cuts the input short there.
+fn damaged(text: Str, position: u16, damage: Damage) -> List<u8> {
+  var bytes = copy text.bytes
+  at = Int(position) % bytes.size
+  match damage {
+    :cut => bytes.truncate(at)
+    :byte(byte) => bytes[at] = byte
+    :digit(number) => {
+      next_digit = bytes[at..].find_where(byte => byte.is_digit()) else 0
+      bytes[at + next_digit] = '0' + number % 10
+    }
+  }
+
+  bytes
+}
+
+test "damaged input gets a plan or a reason, and never a crash" (
+  is_truck: Bool,
+  position: u16,
+  damage: Damage,
+) with scenarios {
+  set_time_limit(120s)
+  list = header + "A,1200,1000,900,2,no\nB,1200,800,400,1,\n"
+  with_examples(() => {
+    write_file("list", list)
+    if is_truck {
+      write_file("truck", damaged(example_truck, position, damage))
+    } else {
+      write_file("list", damaged(list, position, damage))
+    }
+
+    result = run_command("truck list")
+    if result.exit_code == 0 {
+      expect result.stdout.starts_with("Load plan: ") and result.stderr == ""
+    } else {
+      expect result.exit_code <= 3 and result.stdout == ""
+      expect result.stderr.starts_with("axleplan: ")
+    }
+  })
+}

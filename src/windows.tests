@@ -1,3 +1,4 @@
+import ./planted
 import ./samples { pallet, round_truck }
 import ./truck { Axle, Tractor }
 
@@ -57,4 +58,9 @@ test "a hole has to suit every leg, including the empty one" {
 
   truck.trailer.min_kg = 4_401
   expect usable_holes(truck, [pallet(stop: 4)]) fails :unbalanced(4)
+}
+
+test "a load that has a plan is never called impossible, even with nothing to spare" (seed: u32) {
+  load = planted.plant(seed, spare_kg: 0)
+  expect usable_holes(load.truck, load.listed).size > 0
 }

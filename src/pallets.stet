@@ -22,6 +22,9 @@ pub fn stops(pallets: [Pallet]) -> List<Stop> {
   found
 }
 
+// Returns the stop that each leg comes after, where 0 stands for departure.
+pub fn leg_starts(pallets: [Pallet]) -> List<Int> { [0] + stops(pallets).map(stop => Int(stop)) }
+
 data Line {
   id: Id,
   length_mm: Length,

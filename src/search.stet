@@ -97,7 +97,7 @@ fn energy(score: Score, cooling: Cooling, temperature: F64) -> F64 {
 }
 
 fn first_bad_axle(truck: Truck, listed: [Pallet], hole_mm: Mm, load: [Placed]) -> NotFound {
-  for after_stop in [0] + pallets.stops(listed).map(stop => Int(stop)) {
+  for after_stop in pallets.leg_starts(listed) {
     weights = axles.weigh(truck, hole_mm, plan.freight_aboard(load, after_stop))
     if weights.first_outside(truck) is some(group) {
       return :axle(after_stop, group, weights.excess_kg(truck, group))

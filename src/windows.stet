@@ -35,7 +35,7 @@ pub fn usable_holes(truck: Truck, listed: [Pallet]) -> List<Hole> {
 
   var holes = truck.slider.holes_mm.map(mm => Hole { mm, windows: [] })
   var is_ruled_out = List.filled(holes.size, false)
-  for after_stop in [0] + pallets.stops(listed).map(stop => Int(stop)) {
+  for after_stop in pallets.leg_starts(listed) {
     aboard = listed.filter(pallet => pallet.stop > after_stop)
     kg = aboard.sum(pallet => Int(pallet.weight_kg))
     reach = reachable(truck.floor, aboard)

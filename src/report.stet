@@ -1,5 +1,5 @@
 // What the planner reads: a plan, or why there isn't one.
-import unicode
+import unicode { Align }
 import ./axles { Group }
 import ./braces { Gap }
 import ./diagram
@@ -19,8 +19,9 @@ fn summary(plan: Plan) -> Text {
   stops = (plan.legs.size - 1).with_noun("stop", "stops")
   holes = plan.truck.slider.holes_mm
   hole = holes.find(plan.hole_mm) else panic("a plan uses one of the slider's holes")
+  hole_mm = plan.hole_mm.with_commas()
   "Load plan: {count}, {kg} kg, {stops}\n"
-    + "Rear axles: hole {hole + 1} of {holes.size}, {plan.hole_mm.with_commas()} mm from the front wall\n"
+    + "Rear axles: hole {hole + 1} of {holes.size}, {hole_mm} mm from the front wall\n"
 }
 
 fn leg_name(after_stop: Int) -> Text {
@@ -41,8 +42,7 @@ fn weight_table(plan: Plan) -> Text {
     lines.push(["Minimum"] + with_commas(limits.map(axle => Int(axle.min_kg))))
   }
 
-  "AXLE WEIGHTS (kg)\n"
-    + unicode.format_table(lines, [:left, :right, :right, :right, :right, :left])
+  "AXLE WEIGHTS (kg)\n" + aligned(lines, text_columns: [0, 5])
 }
 
 // Says how far the freight's center is from the trailer's center line. No limit applies to it.
@@ -76,17 +76,14 @@ fn loading_table(load: [Placed]) -> Text {
     )
   }
 
-  "LOADING ORDER (mm)\n" + unicode.format_table(lines, [
-    :right,
-    :left,
-    :right,
-    :right,
-    :right,
-    :right,
-    :right,
-    :right,
-    :left,
-  ])
+  "LOADING ORDER (mm)\n" + aligned(lines, text_columns: [1, 8])
+}
+
+// Lines up a table, with every column of numbers to the right.
+fn aligned(lines: [List<Text>], text_columns: [Int]) -> Text {
+  alignments =
+    List.filled_by(lines[0].size, at => if text_columns.has(at) { Align.left } else { Align.right })
+  unicode.format_table(lines, alignments)
 }
 
 // Lists each gap on the leg where it first opens.
@@ -120,12 +117,19 @@ fn describe(gap: Gap) -> Text {
 
 fn with_commas(numbers: [Int]) -> List<Text> { numbers.map(number => number.with_commas()) }
 
+fn in_kg(weight: Int) -> Text { "{weight.with_commas()} kg" }
+
 pub fn of_impossible(reason: Impossible) -> Text {
   "no plan is possible: " + match reason {
     :too_big(id) => "pallet {id} doesn't fit on the floor"
     :too_much_floor => "the pallets cover more area than the floor has"
-    :too_heavy(total_kg, max_kg) => "the vehicle would weigh {total_kg.with_commas()} kg, and its limit is {max_kg.with_commas()} kg"
-    :unbalanced(after_stop) => "{leg_name(after_stop).lower_ascii()}, an axle is outside its limits wherever the freight and the slider are"
+    :too_heavy(total_kg, max_kg) => {
+      "the vehicle would weigh {in_kg(total_kg)}, and its limit is {in_kg(max_kg)}"
+    }
+    :unbalanced(after_stop) => {
+      leg = leg_name(after_stop).lower_ascii()
+      "{leg}, an axle is outside its limits wherever the freight and the slider are"
+    }
     :no_common_hole => "no one hole of the slider keeps the axles within their limits on every leg"
   }
 }
@@ -135,7 +139,8 @@ pub fn of_not_found(reason: NotFound) -> Text {
     :too_long(overhang_mm) => "was {overhang_mm.with_commas()} mm too long for the floor"
     :axle(after_stop, group, excess_kg) => {
       side = if excess_kg > 0 { "over" } else { "under" }
-      "left the {group.label} {excess_kg.abs().with_commas()} kg {side} the limit {leg_name(after_stop).lower_ascii()}"
+      leg = leg_name(after_stop).lower_ascii()
+      "left the {group.label} {in_kg(excess_kg.abs())} {side} the limit {leg}"
     }
   }
 

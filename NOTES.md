@@ -9,6 +9,8 @@
   straight path to the door, and the door is taken to be as wide as the floor.
 - **Which gaps need braces?** The spec gives no size. Here it's any gap over 100 mm, unless the
   truck's file gives another.
+- **Is there a limit on weight to one side?** The spec gives none. The search prefers an even load,
+  and the plan says how far off center each leg is, but no plan is refused for it.
 
 ## Rules that must always hold
 1. Every pallet that I listed is in the plan once, wholly on the floor, and overlaps no other.
@@ -17,5 +19,22 @@
 4. The axle weights that I'm shown add up to the vehicle's total, to the kilogram, and each is less
    than a kilogram from the true one.
 5. A pallet that mustn't be turned isn't.
-6. No gap that a pallet could slide into is left off the list of braces.
+6. No gap that a pallet could slide too far into is left off the list of braces.
 7. I'm told that a load is impossible only if it is.
+
+## Other rules that a user would notice
+- Pallets aren't stacked, and may touch each other and the walls. Add any clearance to their sizes.
+- An axle may be exactly at a limit. A group with no `min_kg` only has to stay at 0 or above.
+- Among legal plans, the search prefers few and short gaps, rows that reach both walls, an even load,
+  unturned pallets, and room for 200 kg to move between the kingpin and the trailer's axles.
+- A row may hold pallets for more than one stop. Each pallet is pushed forward until it meets
+  something, unless the plan leaves a gap, so a row of unlike pallets may be staggered.
+- The space behind the last pallets counts as a gap, and so does what a delivery opens up. Each gap is
+  listed on the leg where it first appears, and the diagram shows those at departure.
+- Each gap is judged alone, so several narrow ones in a line aren't added up.
+- A pallet holds its neighbor in place only if they meet along a fifth of the shorter one's side.
+- Holes are numbered in the order that the truck's file lists them.
+- An unknown column or JSON name is refused, so that a misspelled limit isn't ignored. So is a list
+  with no pallets.
+- The CSV's columns may be in any order and any case, and be separated by commas, semicolons, tabs
+  or bars. Blank lines are skipped.

@@ -1,5 +1,6 @@
 // These tests run the real main on a simulated machine.
 import server/scenarios { CommandResult, run_command, start_command, write_file }
+import ./page
 
 const example_truck: Str = embed "../examples/truck.json"
 const example_pallets: Str = embed "../examples/pallets.csv"
@@ -35,6 +36,16 @@ test "the printed axle weights add up on every leg, and are within the limits" w
     })
 
     expect totals == [34_375, 31_100, 26_710, 14_850]
+  })
+}
+
+test "the page that's printed is true of the files that were given" with scenarios {
+  with_examples(() => {
+    // The second list is too heavy for the trailer's axles unless they're slid back.
+    list = each(example_pallets, header + "A,13000,2500,21000,4,no\nB,1200,1000,90,2,\n")
+    write_file("list", list)
+    result = run_command("truck list")
+    page.expect_true(result.stdout, truck.parse(example_truck), pallets.parse(list))
   })
 }
 

@@ -1,4 +1,5 @@
-import ./samples { at, round_truck }
+import ./page
+import ./samples { at, round_truck, scattered }
 
 fn three_pallets() -> Plan {
   load = [at(400, 0, stop: 2), at(400, 1_500, stop: 1), at(1_600, 0, stop: 1, weight_kg: 500)]
@@ -47,4 +48,20 @@ test "a brace is listed once, on the leg that first needs it" {
        1,500 mm  sideways    between #1 and the right wall
 
     """
+}
+
+test "a later hole, a turned pallet and freight to the right are printed as they are" {
+  load = [Placed { ..at(500, 1_300), is_turned: true }]
+  plan = Plan.of(round_truck(), [load[0].pallet], 12_000, load) else panic("it's legal")
+  printed = of_plan(plan)
+  expect printed.contains("Rear axles: hole 2 of 2, 12,000 mm from the front wall\n")
+  expect printed.contains("At departure  5,130   6,170    4,100  15,400  650 mm right\n")
+  expect printed.contains("1  P          1  1,000         500      1,300  1,000   1,200  yes\n")
+}
+
+test "the page of any plan keeps the rules, and its hole and positions give its weights" (
+  seed: u32,
+) {
+  plan = scattered(seed)
+  page.expect_true(of_plan(plan), plan.truck, plan.load.map(placed => placed.pallet))
 }

@@ -1,5 +1,7 @@
 // Trucks and pallets that several modules' tests use.
+import random
 import ./pallets { Pallet, Stop, Weight }
+import ./plan { Plan }
 import ./stowage { Placed }
 import ./truck { Axle, Floor, Slider, Tractor, Truck }
 
@@ -25,4 +27,43 @@ pub fn pallet(stop: Stop = 1, weight_kg: Weight = 1_000) -> Pallet {
 
 pub fn at(front: Int, left: Int, stop: Stop = 1, weight_kg: Weight = 1_000) -> Placed {
   Placed { pallet: pallet(stop, weight_kg), front, left, is_turned: false }
+}
+
+// Returns a legal plan that's far less tidy than the search's, with pallets dropped wherever they
+// fit. Half of the plans are on a coarse grid, so that edges meet and gaps tie.
+pub fn scattered(seed: Int) -> Plan {
+  var rng = random.new(seed)
+  grid = if rng.chance(0.5) { 100 } else { 1 }
+  var truck = Truck {
+    ..round_truck(),
+    floor: Floor { length_mm: rng.between(3_000, 14_000), width_mm: rng.between(2_000, 2_600) },
+    max_gap_mm: 100 * rng.below(4),
+  }
+
+  truck.slider.holes_mm = [12_000, 10_500, 11_000, 11_500]
+  if rng.chance(0.5) { truck.steer.min_kg = 0 }
+
+  var load = List<Placed>()
+  while load.is_empty() or rng.chance(0.98) {
+    is_turned = rng.chance(0.4)
+    placed = Placed {
+      pallet: Pallet {
+        id: "P {load.size}",
+        length_mm: grid * rng.between(1, 1_500 / grid),
+        width_mm: grid * rng.between(1, 1_200 / grid),
+        weight_kg: rng.between(1, 800),
+        stop: [1, 2, 5, 1_000][rng.below(4)],
+        can_turn: is_turned or rng.chance(0.5),
+      },
+      front: grid * rng.below(truck.floor.length_mm / grid),
+      left: grid * rng.below(truck.floor.width_mm / grid),
+      is_turned,
+    }
+
+    // Nine such pallets are too light to overload an axle, wherever they stand.
+    if load.size < 9 and stowage.follows_rules(truck.floor, load + [placed]) { load.push(placed) }
+  }
+
+  hole_mm = truck.slider.holes_mm[rng.below(4)]
+  Plan.of(truck, load.map(placed => placed.pallet), hole_mm, load) else panic("it's legal")
 }

@@ -1,4 +1,6 @@
+import ./page
 import ./planted
+import ./report
 import ./samples { pallet, round_truck }
 import ./truck { Floor }
 
@@ -21,7 +23,9 @@ fn expect_true_weights(plan: Plan) {
 test "a plan is found where one was planted, with 5 kg and no floor to spare" {
   set_time_limit(120s)
   load = planted.plant(each(0..16), spare_kg: 5)
-  expect_true_weights(find_plan(load.truck, load.listed))
+  plan = find_plan(load.truck, load.listed)
+  expect_true_weights(plan)
+  page.expect_true(report.of_plan(plan), load.truck, load.listed)
 }
 
 test "a light load starts at the front wall, and isn't turned for nothing" {

@@ -1,0 +1,156 @@
+// Reads a printed plan as a loader would, and checks it against the truck and the pallet list
+// alone. It sees no Plan, and calls none of the program's own stowing, weighing or bracing.
+import ./pallets { Pallet }
+import ./planted
+import ./truck { Truck }
+
+// A line of the loading order.
+data Row {
+  id: Text,
+  stop: Int,
+  kg: Int,
+  front: Int,
+  left: Int,
+  along: Int,
+  across: Int,
+  is_turned: Bool,
+}
+
+fn number(word: Str) -> Int {
+  word.replace(",", "").to_int() else panic("a number is expected")
+}
+
+fn numbers_in(line: Str) -> List<Int> {
+  line.words().filter_map(word => word.replace(",", "").to_int())
+}
+
+// A table's cells are at least two spaces apart.
+fn cells(line: Str) -> List<Text> {
+  line.split_text("  ").map(cell => "{cell.trim()}").filter(cell => not cell.is_empty())
+}
+
+fn leg_name(after_stop: Int) -> Text {
+  if after_stop == 0 { "At departure" } else { "After stop {after_stop}" }
+}
+
+pub fn expect_true(page: Str, truck: Truck, listed: [Pallet]) {
+  [summary, weights, _, loading, _] = page.split_text("\n\n").list() else {
+    panic("a plan has five parts")
+  }
+
+  legs = Set.of([0] + listed.map(pallet => Int(pallet.stop))).keys().sorted()
+  hole_mm = read_hole(summary, truck, listed, legs.size - 1)
+  rows = read_rows(loading)
+  expect_listed(rows, listed)
+  expect_stowed(rows, truck)
+  expect_weights(weights, truck, hole_mm, rows, legs)
+}
+
+// Returns the position of the hole that a driver would count to.
+fn read_hole(summary: Str, truck: Truck, listed: [Pallet], stop_count: Int) -> Int {
+  [totals, slider] = summary.lines() else panic("the summary has two lines")
+  expect numbers_in(totals) == [listed.size, listed.sum(p => Int(p.weight_kg)), stop_count]
+
+  holes = truck.slider.holes_mm
+  [hole, hole_count, hole_mm] = numbers_in(slider) else panic("the hole is named")
+  expect hole_count == holes.size and hole_mm == holes[hole - 1]
+  hole_mm
+}
+
+fn read_rows(loading: Str) -> List<Row> {
+  lines = loading.lines()
+  expect cells(lines[1])
+    == ["#", "Pallet", "Stop", "kg", "From front", "From left", "Along", "Across", "Turned"]
+
+  var rows = List<Row>()
+  for line in lines[2..] {
+    [order, id, stop, kg, front, left, along, across, turned] = cells(line) else {
+      panic("a pallet has nine cells")
+    }
+
+    expect number(order) == rows.size + 1 and turned is "yes" | "no"
+    rows.push(Row {
+      id,
+      stop: number(stop),
+      kg: number(kg),
+      front: number(front),
+      left: number(left),
+      along: number(along),
+      across: number(across),
+      is_turned: turned == "yes",
+    })
+  }
+
+  rows
+}
+
+fn expect_listed(rows: [Row], listed: [Pallet]) {
+  expect rows.size == listed.size
+  for pallet in listed {
+    [row] = rows.filter(row => row.id == pallet.id) else panic("a pallet is printed once")
+    expect row.stop == pallet.stop and row.kg == pallet.weight_kg
+    expect pallet.can_turn or not row.is_turned
+    sides = if row.is_turned { (row.across, row.along) } else { (row.along, row.across) }
+    expect sides == (Int(pallet.length_mm), Int(pallet.width_mm))
+  }
+}
+
+// In each lane, a pallet stands behind those that were loaded before it, and leaves no later.
+fn expect_stowed(rows: [Row], truck: Truck) {
+  for at, row in rows {
+    expect 0 <= row.front <= truck.floor.length_mm - row.along
+    expect 0 <= row.left <= truck.floor.width_mm - row.across
+    for earlier in rows[..at] {
+      if earlier.left < row.left + row.across and row.left < earlier.left + earlier.across {
+        expect earlier.front + earlier.along <= row.front and earlier.stop >= row.stop
+      }
+    }
+  }
+}
+
+fn expect_weights(weights: Str, truck: Truck, hole_mm: Int, rows: [Row], legs: [Int]) {
+  lines = weights.lines().map(line => cells(line))
+  expect lines[1] == ["Steer", "Drive", "Trailer", "Total", "Freight's center"]
+
+  groups = [truck.steer, truck.drive, truck.trailer]
+  for at, after_stop in legs {
+    [name, steer, drive, trailer, total, center] = lines[2 + at] else panic("a leg has six cells")
+    expect name == leg_name(after_stop)
+
+    aboard = rows.filter(row => row.stop > after_stop)
+    freight = aboard.map(row => (row.kg, F64(row.front) + F64(row.along) / 2.0))
+    reading = planted.scale_reading(truck, hole_mm, freight)
+    shown = [number(steer), number(drive), number(trailer)]
+    for group, axle in groups {
+      expect (reading[group] - F64(shown[group])).abs() < 1.0
+      expect axle.min_kg <= shown[group] <= axle.max_kg
+    }
+
+    expect number(total) == groups.sum(axle => Int(axle.empty_kg)) + aboard.sum(row => row.kg)
+    expect shown.sum() == number(total) <= truck.max_total_kg
+    expect_center(center, truck, aboard)
+  }
+
+  [steer, drive, trailer] = groups
+  var limits = "Maximum {steer.max_kg} {drive.max_kg} {trailer.max_kg} {truck.max_total_kg}"
+  if groups.any(axle => axle.min_kg > 0) {
+    limits += " Minimum {steer.min_kg} {drive.min_kg} {trailer.min_kg}"
+  }
+
+  expect lines[2 + legs.size..].map(line => line.join(" ")).join(" ").replace(",", "") == limits
+}
+
+fn expect_center(center: Str, truck: Truck, aboard: [Row]) {
+  expect (center == "empty") == aboard.is_empty()
+  if aboard.is_empty() { return }
+
+  shown_from_left = F64(truck.floor.width_mm) / 2.0 + match center.words().list() {
+    ["in", "the", "middle"] => 0.0
+    [mm, "mm", "left"] => -F64(number(mm))
+    [mm, "mm", "right"] => F64(number(mm))
+    else => panic("the freight's center is named")
+  }
+
+  moment = aboard.sum(row => F64(row.kg) * (F64(row.left) + F64(row.across) / 2.0))
+  expect (moment / F64(aboard.sum(row => row.kg)) - shown_from_left).abs() < 1.0
+}

@@ -36,30 +36,48 @@ test "a delivery opens gaps beside and behind what's left" {
 // contact holds.
 type Small = Int where 1 <= it <= 5
 type Place = Int where 0 <= it <= 9
+type EarlyStop = Int where 1 <= it <= 3
 
-fn free_travel(floor: Floor, load: [Placed], moving: Int, back: Int, right: Int) -> Int {
+fn free_travel(
+  floor: Floor,
+  load: [Placed],
+  after_stop: Int,
+  moving: Int,
+  back: Int,
+  right: Int,
+) -> Int {
   var moved = copy load, steps = 0
   loop {
     moved[moving].front += back
     moved[moving].left += right
-    if not stowage.follows_rules(floor, moved) { return steps }
+
+    // With one stop for all that's aboard, only a wall or an overlap breaks the rules.
+    var aboard = moved.filter(placed => placed.pallet.stop > after_stop)
+    for edit placed in aboard { placed.pallet.stop = 1 }
+    if not stowage.follows_rules(floor, aboard) { return steps }
     steps += 1
   }
 }
 
-test "each way that a pallet can slide too far has a brace of that size" (
-  drawn: List<(Place, Place, Small, Small)>,
+test "on every leg, each way that a pallet can slide too far has a brace of that size" (
+  drawn: List<(Place, Place, Small, Small, EarlyStop)>,
 ) {
   floor = Floor { length_mm: 14, width_mm: 12 }
   var load = List<Placed>()
-  for (front, left, length_mm, width_mm) in drawn {
-    load.push(Placed { ..at(front, left), pallet: Pallet { ..pallet(), length_mm, width_mm } })
+  for (front, left, length_mm, width_mm, stop) in drawn {
+    load.push(Placed { ..at(front, left), pallet: Pallet { ..pallet(stop), length_mm, width_mm } })
     if not stowage.follows_rules(floor, load) { _ = load.pop() }
   }
 
-  gaps = on_leg(Truck { ..round_truck(), floor, max_gap_mm: 1 }, load, 0)
+  after_stop = each(0..3)
+  gaps = on_leg(Truck { ..round_truck(), floor, max_gap_mm: 1 }, load, after_stop)
   expect gaps.all(gap => gap.span.size() > 1)
-  for moving in 0..load.size {
+  for moving, placed in load {
+    if placed.pallet.stop <= after_stop {
+      expect gaps.all(gap => gap.before != moving and gap.after != moving)
+      continue
+    }
+
     for (back, right) in [(1, 0), (-1, 0), (0, 1), (0, -1)] {
       direction: Direction = if back != 0 { :lengthwise } else { :sideways }
       touching = gaps.filter(gap => {
@@ -67,7 +85,7 @@ test "each way that a pallet can slide too far has a brace of that size" (
           and (if back + right > 0 { gap.before } else { gap.after }) == moving
       })
 
-      travel = free_travel(floor, load, moving, back, right)
+      travel = free_travel(floor, load, after_stop, moving, back, right)
       if travel > 1 { expect touching.map(gap => gap.span.size()).min() == travel }
     }
   }

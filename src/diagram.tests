@@ -1,11 +1,11 @@
 import ./pallets { Pallet }
 import ./samples { at, pallet, round_truck }
 import ./stowage
-import ./truck { Floor, Truck }
+import ./truck { Floor, Mm, Truck }
 
-fn drawn(floor: Floor, load: [Placed]) -> Text {
+fn drawn(floor: Floor, load: [Placed], hole_mm: Mm = 11_000) -> Text {
   truck = Truck { ..round_truck(), floor }
-  draw(Plan.of(truck, load.map(placed => placed.pallet), 11_000, load) else panic("it's legal"))
+  draw(Plan.of(truck, load.map(placed => placed.pallet), hole_mm, load) else panic("it's legal"))
 }
 
 test "pallets, gaps and supports are drawn where they are" {
@@ -24,6 +24,18 @@ test "pallets, gaps and supports are drawn where they are" {
     """
   expect lines[32].ends_with("| <- trailer axles")
   expect lines[41].starts_with(" 14,000 +---") and lines[42].trim() == "door"
+}
+
+// The pallet ends at 12,000 mm, just over the axles.
+test "a turned pallet is drawn turned, and the axles in the hole that was chosen" {
+  long = Pallet { ..pallet(), length_mm: 2_000, width_mm: 12_000 }
+  load = [Placed { pallet: long, front: 0, left: 500, is_turned: true }]
+  lines = drawn(round_truck().floor, load, hole_mm: 12_000).lines().map(line => "{line}")
+  expect lines[34..37].join("\n") == """
+            |:::::::::|                                       |
+            |:::::::::+---------------------------------------+ <- trailer axles
+            |         ::::::::::::::::::::::::::::::::::::::::|
+    """
 }
 
 type Side = Int where 1 <= it <= 3_000

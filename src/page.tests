@@ -34,7 +34,7 @@ fn leg_name(after_stop: Int) -> Text {
 }
 
 pub fn expect_true(page: Str, truck: Truck, listed: [Pallet]) {
-  [summary, weights, _, loading, _] = page.split_text("\n\n").list() else {
+  [summary, weights, _, loading, braces] = page.split_text("\n\n").list() else {
     panic("a plan has five parts")
   }
 
@@ -44,6 +44,7 @@ pub fn expect_true(page: Str, truck: Truck, listed: [Pallet]) {
   expect_listed(rows, listed)
   expect_stowed(rows, truck)
   expect_weights(weights, truck, hole_mm, rows, legs)
+  expect_braces(braces, truck, rows, legs[..legs.size - 1])
 }
 
 // Returns the position of the hole that a driver would count to.
@@ -153,4 +154,121 @@ fn expect_center(center: Str, truck: Truck, aboard: [Row]) {
 
   moment = aboard.sum(row => F64(row.kg) * (F64(row.left) + F64(row.across) / 2.0))
   expect (moment / F64(aboard.sum(row => row.kg)) - shown_from_left).abs() < 1.0
+}
+
+// A line of the list of braces. Its ends are positions in the loading order, or none for a wall.
+data Brace { after_stop: Int, is_lengthwise: Bool, before: Int?, after: Int?, mm: Int }
+
+fn read_end(name: Str, wall: Str) -> Int? {
+  if name == wall { return none }
+  number(name.strip_prefix("#") else panic("a brace meets a pallet or its own wall")) - 1
+}
+
+fn read_brace(line: Str, after_stop: Int) -> Brace {
+  [size, direction, ends] = cells(line) else panic("a brace has three cells")
+  [before, after] = ends.trim_prefix("between ").split_text(" and ").list() else {
+    panic("a brace has two ends")
+  }
+
+  expect direction is "lengthwise" | "sideways"
+  is_lengthwise = direction == "lengthwise"
+  Brace {
+    after_stop,
+    is_lengthwise,
+    before: read_end(before, if is_lengthwise { "the front wall" } else { "the left wall" }),
+    after: read_end(after, if is_lengthwise { "the door" } else { "the right wall" }),
+    mm: number(size.trim_suffix(" mm")),
+  }
+}
+
+// Every leg that has freight aboard has a heading, which says "none" if no line follows it.
+fn read_braces(lines: [Str], legs: [Int]) -> List<Brace> {
+  var braces = List<Brace>(), next = 0
+  for after_stop in legs {
+    heading = lines[next]
+    count = lines[next + 1..].find_where(line => not line.starts_with(" ")) else {
+      lines.size - next - 1
+    }
+
+    expect heading.trim_suffix(" none")
+      == if after_stop == 0 { "At departure:" } else { "After stop {after_stop}, add:" }
+    expect heading.ends_with(" none") == (count == 0)
+    braces += lines[next + 1..next + 1 + count].map(line => read_brace(line, after_stop))
+    next += 1 + count
+  }
+
+  expect next == lines.size
+  braces
+}
+
+// Returns where a pallet starts and ends in one direction.
+fn Row.extent(self, is_lengthwise: Bool) -> (Int, Int) {
+  if is_lengthwise { (@front, @front + @along) } else { (@left, @left + @across) }
+}
+
+// Returns a brace from a pallet to each thing that could stop it, on one side and on one leg.
+fn possible_braces(
+  truck: Truck,
+  rows: [Row],
+  after_stop: Int,
+  moving: Int,
+  is_lengthwise: Bool,
+  is_onward: Bool,
+) -> List<Brace> {
+  (start, end) = rows[moving].extent(is_lengthwise)
+  far_wall = if is_lengthwise { truck.floor.length_mm } else { truck.floor.width_mm }
+  var stoppers: List<(Int?, Int)> = [(none, if is_onward { far_wall - end } else { start })]
+  for at, row in rows {
+    (other_start, other_end) = row.extent(is_lengthwise)
+    mm = if is_onward { other_start - end } else { start - other_end }
+    (a, b) = rows[moving].extent(not is_lengthwise)
+    (c, d) = row.extent(not is_lengthwise)
+    holds = F64(min(b, d) - max(a, c)) >= F64(min(b - a, d - c)) / 5.0
+    if row.stop > after_stop and mm >= 0 and holds { stoppers.push((at, mm)) }
+  }
+
+  stoppers.map(((stopper, mm)) => {
+    (before, after) = if is_onward { (some(moving), stopper) } else { (stopper, some(moving)) }
+    Brace { after_stop, is_lengthwise, before, after, mm }
+  })
+}
+
+fn Brace.is_same_gap(self, other: Brace) -> Bool {
+  Brace { ..other, after_stop: @after_stop } == self
+}
+
+fn expect_braces(text: Str, truck: Truck, rows: [Row], legs: [Int]) {
+  lines = text.lines()
+  expect numbers_in(lines[0]) == [truck.max_gap_mm]
+  printed = read_braces(lines[1..], legs)
+
+  var needed = List<Brace>()
+  for after_stop in legs {
+    for moving, row in rows {
+      if row.stop <= after_stop { continue }
+      for (is_lengthwise, is_onward) in [
+        (true, true),
+        (true, false),
+        (false, true),
+        (false, false),
+      ] {
+        possible = possible_braces(truck, rows, after_stop, moving, is_lengthwise, is_onward)
+        room = possible.map(brace => brace.mm).min() else panic("there's always a wall")
+        if room <= truck.max_gap_mm { continue }
+
+        // One of the shortest has been put in by now.
+        shortest = possible.filter(brace => brace.mm == room)
+        expect printed.any(brace => {
+          brace.after_stop <= after_stop and shortest.any(each => each.is_same_gap(brace))
+        })
+
+        needed += shortest
+      }
+    }
+  }
+
+  for brace in printed {
+    expect needed.has(brace)
+    expect printed.count(each => each.is_same_gap(brace)) == 1
+  }
 }

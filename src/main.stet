@@ -38,6 +38,8 @@ fn read<T: Owned, E: Shown>(file: cli.File, parse: fn(Str) -> T fails E) -> T {
 }
 
 fn run(options: Options) {
+  claim before search.find_plan(_, _, effort) { effort == options.effort }
+
   vehicle = read(options.truck, text => truck.parse(text))
   listed = read(options.pallets, text => pallets.parse(text))
   plan = search.find_plan(vehicle, listed, options.effort) catch e {

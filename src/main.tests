@@ -49,6 +49,24 @@ test "the page that's printed is true of the files that were given" with scenari
   })
 }
 
+// A longer search finds a better plan for this list. If a change to the search makes the two plans
+// alike, find another list.
+test "--effort sets how long the search runs, and is 1 unless it's given" with scenarios {
+  list = header
+    + "A,1200,1000,4000,1,\nB,1200,1000,3600,2,\nC,1200,1000,2700,1,\n"
+    + "D,1200,1000,3400,1,\nE,1200,800,1600,1,\n"
+  (vehicle, listed) = (truck.parse(example_truck), pallets.parse(list))
+  usual = report.of_plan(search.find_plan(vehicle, listed, effort: 1))
+  longer = report.of_plan(search.find_plan(vehicle, listed, effort: 2))
+  expect longer != usual
+
+  with_examples(() => {
+    write_file("list", list)
+    expect run_command("truck list").stdout == usual
+    expect run_command("truck list --effort 2").stdout == longer
+  })
+}
+
 test "an impossible load says why, and exits with 1" with scenarios {
   with_examples(() => {
     expect run_on("A,3000,2600,100,1,\n")

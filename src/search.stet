@@ -17,6 +17,7 @@ pub type NotFound = too_long(overhang_mm: Int) | axle(after_stop: Int, group: Gr
 const steps_per_round = 40_000
 const tidy_rounds = 6
 const rescue_rounds = 30
+const polish_rounds = 2
 
 data Attempt { slots: List<Slot>, score: Score }
 
@@ -32,6 +33,11 @@ pub fn find_plan(truck: Truck, listed: [Pallet], effort: Effort = 1) -> Plan {
   require listed.size > 0
   claim if succeeds {
     result.truck == truck and is_permutation(result.load.map(placed => placed.pallet), listed)
+  }
+
+  // Each unit of effort buys its own rounds.
+  claim if succeeds or fails NotFound(_) {
+    anneal.calls.size >= (tidy_rounds + polish_rounds) * effort
   }
 
   best = best_attempt(truck, listed, effort)
@@ -56,7 +62,7 @@ fn best_attempt(truck: Truck, listed: [Pallet], effort: Effort) -> Attempt {
     if found.score.beats(best.score) { best = found }
   }
 
-  for round in 0..2 * effort { best = anneal(edit judge, best.slots, polish, round) }
+  for round in 0..polish_rounds * effort { best = anneal(edit judge, best.slots, polish, round) }
   best
 }
 

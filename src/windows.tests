@@ -1,5 +1,8 @@
+import ./axles { Group }
+import ./plan { Plan }
 import ./planted
-import ./samples { pallet, round_truck }
+import ./samples { pallet, round_truck, scattered }
+import ./stowage { Placed }
 import ./truck { Axle, Tractor }
 
 // 20,000 kg may put 10,000 on the drive axles, and so 11,111 on the kingpin, and 10,600 on the
@@ -63,4 +66,44 @@ test "a hole has to suit every leg, including the empty one" {
 test "a load that has a plan is never called impossible, even with nothing to spare" (seed: u32) {
   load = planted.plant(seed, spare_kg: 0)
   expect usable_holes(load.truck, load.listed).size > 0
+}
+
+// Returns the plan's truck with every limit, both upper and lower, as tight as the plan allows.
+fn tightened(plan: Plan) -> Truck {
+  [steer, drive, trailer] = Group.all.map(group => {
+    lows = plan.legs.map(leg => leg.exact.on(group).floor_div(leg.exact.per_kg))
+    highs = plan.legs.map(leg => leg.exact.on(group).ceil_div(leg.exact.per_kg))
+    Axle {
+      ..group.axle(plan.truck),
+      min_kg: lows.sorted()[0],
+      max_kg: highs.sorted().reversed()[0],
+    }
+  }) else panic("there are three groups")
+
+  Truck { ..plan.truck, steer, drive, trailer, max_total_kg: plan.legs[0].total_kg }
+}
+
+fn expect_hole_is_kept(plan: Plan) {
+  holes = usable_holes(tightened(plan), plan.load.map(placed => placed.pallet))
+  expect holes.any(hole => hole.mm == plan.hole_mm)
+}
+
+test "a hole that has a plan is never ruled out, however tight the limits are" (seed: u32) {
+  expect_hole_is_kept(scattered(seed))
+}
+
+test "a pallet may have to stand at the front wall or the door, whichever way it's turned" {
+  (length_mm, width_mm) = each((2_400, 600), (600, 2_400))
+  (can_turn, is_turned) = each((true, true), (true, false), (false, false))
+  crate = Pallet { ..pallet(weight_kg: 5_000), length_mm, width_mm, can_turn }
+  front = each(0, 14_000 - depth(crate, is_turned))
+  load = [Placed { pallet: crate, front, left: 0, is_turned }]
+  expect_hole_is_kept(Plan.of(round_truck(), [crate], 11_000, load) else panic("it's legal"))
+}
+
+test "a load may fill the whole floor" {
+  slab = Pallet { ..pallet(), length_mm: 14_000, width_mm: 2_500 }
+  speck = Pallet { ..pallet(), length_mm: 1, width_mm: 1 }
+  expect usable_holes(round_truck(), [slab]).size == 2
+  expect usable_holes(round_truck(), [slab, speck]) fails :too_much_floor
 }

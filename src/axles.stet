@@ -5,6 +5,8 @@
 // for the weight and the center of every part but the slider.
 import ./truck { Axle, Mm, Truck }
 
+part proofs/axles
+
 // The middle of a pallet may fall on half a millimeter. So `moment` adds up each pallet's weight
 // times twice its middle's distance from the front wall.
 pub data Freight { kg: Int = 0, moment: Int = 0 }
@@ -95,9 +97,19 @@ pub spec fn is_within_limits(truck: Truck, weights: Weights) -> Bool {
     and truck.trailer.min_kg * unit <= weights.trailer <= truck.trailer.max_kg * unit
 }
 
+// Whether freight of this weight and moment leaves every group within its limits.
+pub spec fn can_carry(truck: Truck, hole_mm: Int, kg: Int, moment: Int) -> Bool {
+  any weights: Weights {
+    is_balanced(truck, hole_mm, kg, moment, weights) and is_within_limits(truck, weights)
+  }
+}
+
 // Returns how far a group is above its maximum, or as a negative number, below its minimum. Any
 // part of a kilogram counts as a whole one.
 pub fn Weights.excess_kg(self, truck: Truck, group: Group) -> Int {
+  claim (result > 0) == (@on(group) > group.axle(truck).max_kg * @per_kg)
+  claim (result < 0) == (@on(group) < group.axle(truck).min_kg * @per_kg)
+
   axle = group.axle(truck)
   above = @on(group) - axle.max_kg * @per_kg
   below = axle.min_kg * @per_kg - @on(group)

@@ -5,7 +5,9 @@
 import ./axles { Freight }
 import ./pallets { Pallet }
 import ./stowage { breadth, depth }
-import ./truck { Floor, Mm, Truck, longest_mm }
+import ./truck { Floor, Mm, Truck, heaviest_kg, longest_mm }
+
+const farthest = 4 * longest_mm * heaviest_kg
 
 // The moments that keep every axle within its limits, in the units of Freight.
 pub data Window { least: Int, most: Int }
@@ -95,23 +97,56 @@ fn reachable(floor: Floor, aboard: [Pallet]) -> Window {
 // As freight moves back, the trailer's axles only gain weight and the tractor's only lose it, so
 // each end can be found by halving. If no moment is legal, `least` is above `most`.
 fn window(truck: Truck, hole_mm: Mm, kg: Int) -> Window {
+  proved require hole_mm > truck.kingpin_mm, 0 <= kg <= heaviest_kg
+  claim every moment in 0..=2 * longest_mm * kg {
+    if axles.can_carry(truck, hole_mm, kg, moment) { result.least <= moment <= result.most }
+  }
+
   // This is past both ends of any floor, so that a window also shows how much there is to spare.
   far = 4 * longest_mm * kg
   least =
     first_where(-far, far + 1, moment => not is_nose_heavy(truck, hole_mm, Freight { kg, moment }))
   past = first_where(-far, far + 1, moment => is_tail_heavy(truck, hole_mm, Freight { kg, moment }))
+  prove -far <= least <= far + 1 and -far <= past <= far + 1
+  prove least == -far or axles.needs_freight_back(truck, hole_mm, kg, least - 1)
+  prove past > far or axles.needs_freight_forward(truck, hole_mm, kg, past)
+  prove every moment in -far..=far {
+    if axles.can_carry(truck, hole_mm, kg, moment) { least <= moment < past }
+  } by {
+    axles.what_can_be_carried(truck, hole_mm, kg, moment)
+    if moment < least {
+      axles.weight_follows_freight(truck, hole_mm, kg, moment, least - 1)
+    }
+
+    if moment >= past {
+      axles.weight_follows_freight(truck, hole_mm, kg, past, moment)
+    }
+  }
+
   Window { least, most: past - 1 }
 }
 
 fn is_nose_heavy(truck: Truck, hole_mm: Mm, freight: Freight) -> Bool {
+  require hole_mm > truck.kingpin_mm
+  require 0 <= freight.kg <= heaviest_kg, -farthest <= freight.moment <= farthest
+  claim never panics
+  claim result == axles.needs_freight_back(truck, hole_mm, freight.kg, freight.moment)
+
   weights = axles.weigh(truck, hole_mm, freight)
+  proof axles.limits_agree(truck, hole_mm, freight.kg, freight.moment, weights)
   weights.excess_kg(truck, :steer) > 0
     or weights.excess_kg(truck, :drive) > 0
     or weights.excess_kg(truck, :trailer) < 0
 }
 
 fn is_tail_heavy(truck: Truck, hole_mm: Mm, freight: Freight) -> Bool {
+  require hole_mm > truck.kingpin_mm
+  require 0 <= freight.kg <= heaviest_kg, -farthest <= freight.moment <= farthest
+  claim never panics
+  claim result == axles.needs_freight_forward(truck, hole_mm, freight.kg, freight.moment)
+
   weights = axles.weigh(truck, hole_mm, freight)
+  proof axles.limits_agree(truck, hole_mm, freight.kg, freight.moment, weights)
   weights.excess_kg(truck, :steer) < 0
     or weights.excess_kg(truck, :drive) < 0
     or weights.excess_kg(truck, :trailer) > 0
@@ -119,6 +154,9 @@ fn is_tail_heavy(truck: Truck, hole_mm: Mm, freight: Freight) -> Bool {
 
 // Returns the first of from..to that passes a test which all later ones pass too, or else `to`.
 fn first_where(from: Int, to: Int, passes: fn(Int) -> Bool) -> Int {
+  claim result == from or not passes(result - 1)
+  claim result >= to or passes(result)
+
   var low = from, high = to
   while low < high {
     middle = low + (high - low) / 2

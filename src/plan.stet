@@ -2,7 +2,7 @@
 import ./axles { Freight, Weights }
 import ./pallets { Pallet }
 import ./stowage { Placed }
-import ./truck { Mm, Truck }
+import ./truck { Floor, Mm, Truck }
 
 pub data Leg {
   after_stop: Int,  // This is 0 at departure.
@@ -27,15 +27,28 @@ pub type Plan {
     any leg in @legs { leg.after_stop == placed.pallet.stop }
   }
 
-spec fn kg_aboard(load: [Placed], after_stop: Int) -> Int {
+pub spec fn kg_aboard(load: [Placed], after_stop: Int) -> Int {
   load.sum(p => if p.pallet.stop > after_stop { p.pallet.weight_kg } else { 0 })
 }
 
-spec fn moment_aboard(load: [Placed], after_stop: Int) -> Int {
+pub spec fn moment_aboard(load: [Placed], after_stop: Int) -> Int {
   load.sum(p => if p.pallet.stop > after_stop { moment_of(p) } else { 0 })
 }
 
-spec fn moment_of(p: Placed) -> Int { p.pallet.weight_kg * (2 * p.front + stowage.along(p)) }
+pub spec fn moment_of(p: Placed) -> Int { p.pallet.weight_kg * (2 * p.front + stowage.along(p)) }
+
+// Whether the load has just the listed pallets, and keeps the rules of the floor.
+pub spec fn is_stowage_of(floor: Floor, listed: [Pallet], load: [Placed]) -> Bool {
+  is_permutation(load.map(placed => placed.pallet), listed) and stowage.is_well_stowed(floor, load)
+}
+
+pub spec fn starts_leg(listed: [Pallet], after_stop: Int) -> Bool {
+  after_stop == 0 or any pallet in listed { pallet.stop == after_stop }
+}
+
+pub spec fn suits_axles(truck: Truck, hole_mm: Int, load: [Placed], after_stop: Int) -> Bool {
+  axles.can_carry(truck, hole_mm, kg_aboard(load, after_stop), moment_aboard(load, after_stop))
+}
 
 spec fn is_true_and_legal(truck: Truck, hole_mm: Int, load: [Placed], leg: Leg) -> Bool {
   kg = kg_aboard(load, leg.after_stop)

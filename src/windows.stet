@@ -4,10 +4,13 @@
 // search aims at those windows, and a load that has none is impossible.
 import ./axles { Freight }
 import ./pallets { Pallet }
-import ./stowage { breadth, depth }
+import ./plan
+import ./stowage { Placed, breadth, depth }
 import ./truck { Floor, Mm, Truck, heaviest_kg, longest_mm }
 
-const farthest = 4 * longest_mm * heaviest_kg
+part proofs/windows
+
+const farthest = 4 * longest_mm * heaviest_kg  // No moment that's tried is further from 0.
 
 // The moments that keep every axle within its limits, in the units of Freight.
 pub data Window { least: Int, most: Int }
@@ -25,6 +28,45 @@ pub type Impossible =
   | unbalanced(after_stop: Int)  // In any hole, and wherever the freight stands.
   | no_common_hole
 
+// Whether an axle is outside its limits on one leg, however the pallets are stowed.
+spec fn is_unbalanced(truck: Truck, listed: [Pallet], hole_mm: Int, after_stop: Int) -> Bool {
+  opaque
+  plan.starts_leg(listed, after_stop) and every load: List<Placed> {
+    if plan.is_stowage_of(truck.floor, listed, load) {
+      not plan.suits_axles(truck, hole_mm, load, after_stop)
+    }
+  }
+}
+
+spec fn fails_some_leg(truck: Truck, listed: [Pallet], hole_mm: Int) -> Bool {
+  any after_stop: Int { is_unbalanced(truck, listed, hole_mm, after_stop) }
+}
+
+// What each reason tells the planner.
+pub spec fn is_true_of(reason: Impossible, truck: Truck, listed: [Pallet]) -> Bool {
+  floor = truck.floor
+  match reason {
+    :too_big(id) => any pallet in listed {
+      pallet.id == id and every placed: Placed {
+        if placed.pallet == pallet { not stowage.stands_well(floor, placed) }
+      }
+    }
+    :too_much_floor =>
+      listed.sum(pallet => pallet.length_mm * pallet.width_mm) > floor.length_mm * floor.width_mm
+    :too_heavy(total_kg, max_kg) => {
+      total_kg == truck.empty_kg() + listed.sum(pallet => Int(pallet.weight_kg))
+        and total_kg > max_kg
+        and max_kg == truck.max_total_kg
+    }
+    :unbalanced(after_stop) => every hole_mm in truck.slider.holes_mm {
+      is_unbalanced(truck, listed, hole_mm, after_stop)
+    }
+    :no_common_hole => every hole_mm in truck.slider.holes_mm {
+      fails_some_leg(truck, listed, hole_mm)
+    }
+  }
+}
+
 pub fn can_stand(floor: Floor, pallet: Pallet, is_turned: Bool) -> Bool {
   (pallet.can_turn or not is_turned)
     and depth(pallet, is_turned) <= floor.length_mm
@@ -33,19 +75,46 @@ pub fn can_stand(floor: Floor, pallet: Pallet, is_turned: Bool) -> Bool {
 
 // Returns the holes that are worth searching, or fails if no plan can exist.
 pub fn usable_holes(truck: Truck, listed: [Pallet]) -> List<Hole> {
+  claim if fails Impossible(reason) { is_true_of(reason, truck, listed) }
+  claim if succeeds {
+    every hole_mm in truck.slider.holes_mm {
+      fails_some_leg(truck, listed, hole_mm) or any hole in result { hole.mm == hole_mm }
+    }
+  }
+
   check_room_and_total(truck, listed)
 
   var holes = truck.slider.holes_mm.map(mm => Hole { mm, windows: [] })
   var is_ruled_out = List.filled(holes.size, false)
   for after_stop in pallets.leg_starts(listed) {
+    invariant holes.size == truck.slider.holes_mm.size and is_ruled_out.size == holes.size
+    invariant every i in 0..holes.size { holes[i].mm == truck.slider.holes_mm[i] }
+    invariant every i in 0..holes.size {
+      if is_ruled_out[i] { fails_some_leg(truck, listed, truck.slider.holes_mm[i]) }
+    }
+
     aboard = listed.filter(pallet => pallet.stop > after_stop)
     kg = aboard.sum(pallet => Int(pallet.weight_kg))
     reach = reachable(truck.floor, aboard)
 
     var suits_any = false
     for at in 0..holes.size {
+      invariant holes.size == truck.slider.holes_mm.size and is_ruled_out.size == holes.size
+      invariant every i in 0..holes.size { holes[i].mm == truck.slider.holes_mm[i] }
+      invariant every i in 0..holes.size {
+        if is_ruled_out[i] { fails_some_leg(truck, listed, truck.slider.holes_mm[i]) }
+      }
+
+      invariant suits_any or every i in 0..at {
+        is_unbalanced(truck, listed, truck.slider.holes_mm[i], after_stop)
+      }
+
       legal = window(truck, holes[at].mm, kg)
       suits = max(legal.least, reach.least) <= min(legal.most, reach.most)
+      prove suits or is_unbalanced(truck, listed, truck.slider.holes_mm[at], after_stop) by {
+        if not suits { out_of_reach(truck, listed, holes[at].mm, after_stop, legal) }
+      }
+
       if suits { suits_any = true } else { is_ruled_out[at] = true }
       if kg > 0 { holes[at].windows.push(legal) }
     }
@@ -63,6 +132,9 @@ pub fn usable_holes(truck: Truck, listed: [Pallet]) -> List<Hole> {
 }
 
 fn check_room_and_total(truck: Truck, listed: [Pallet]) {
+  claim if fails Impossible(reason) { is_true_of(reason, truck, listed) }
+  claim if succeeds { listed.sum(pallet => Int(pallet.weight_kg)) <= heaviest_kg }
+
   floor = truck.floor
   for pallet in listed {
     if not can_stand(floor, pallet, false) and not can_stand(floor, pallet, true) {
@@ -79,6 +151,9 @@ fn check_room_and_total(truck: Truck, listed: [Pallet]) {
 
 // Returns the moments with every pallet against the front wall, and with every one at the door.
 fn reachable(floor: Floor, aboard: [Pallet]) -> Window {
+  claim result.least == aboard.sum(pallet => least_moment(pallet))
+  claim result.most == aboard.sum(pallet => most_moment(floor, pallet))
+
   var reach = Window { least: 0, most: 0 }
   for pallet in aboard {
     shortest = if pallet.can_turn {

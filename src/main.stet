@@ -55,6 +55,9 @@ fn run(options: Options) {
 }
 
 fn main() -> u8 {
+  // A search that only gave up never gets the code for an impossible load.
+  claim (result == 1) == (search.find_plan failed Impossible(_))
+
   options = cli.read<Options>("axleplan") catch e { return cli.report(e) }
   run(options) catch failure {
     return io.report(failure.exit.code, "axleplan: {system.unquoted_line(failure.message)}")

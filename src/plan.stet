@@ -50,6 +50,22 @@ pub spec fn suits_axles(truck: Truck, hole_mm: Int, load: [Placed], after_stop: 
   axles.can_carry(truck, hole_mm, kg_aboard(load, after_stop), moment_aboard(load, after_stop))
 }
 
+// Whether a hole and a load would be an answer, however they were found.
+pub spec fn keeps_every_rule(truck: Truck, listed: [Pallet], hole_mm: Int, load: [Placed]) -> Bool {
+  truck.slider.holes_mm.any(hole => hole == hole_mm)
+    and is_stowage_of(truck.floor, listed, load)
+    and truck.empty_kg() + kg_aboard(load, 0) <= truck.max_total_kg
+    and every after_stop: Int {
+      if starts_leg(listed, after_stop) { suits_axles(truck, hole_mm, load, after_stop) }
+    }
+}
+
+pub spec fn has_no_plan(truck: Truck, listed: [Pallet]) -> Bool {
+  every hole_mm: Int {
+    every load: List<Placed> { not keeps_every_rule(truck, listed, hole_mm, load) }
+  }
+}
+
 spec fn is_true_and_legal(truck: Truck, hole_mm: Int, load: [Placed], leg: Leg) -> Bool {
   kg = kg_aboard(load, leg.after_stop)
   axles.is_balanced(truck, hole_mm, kg, moment_aboard(load, leg.after_stop), leg.exact)

@@ -8,6 +8,7 @@ import ./plan { Plan }
 import ./rows { Slot }
 import ./stowage { Placed }
 import ./truck { Mm, Truck }
+import ./windows { Impossible }
 
 pub type Effort = Int where 1 <= it <= 1_000
 
@@ -33,6 +34,15 @@ pub fn find_plan(truck: Truck, listed: [Pallet], effort: Effort = 1) -> Plan {
   require listed.size > 0
   claim if succeeds {
     result.truck == truck and is_permutation(result.load.map(placed => placed.pallet), listed)
+  }
+
+  // The same rules judge a plan that's found and a load that's called impossible.
+  claim if succeeds {
+    plan.keeps_every_rule(truck, listed, result.hole_mm, result.load)
+  }
+
+  claim if fails Impossible(reason) {
+    windows.is_true_of(reason, truck, listed) and plan.has_no_plan(truck, listed)
   }
 
   // Each unit of effort buys its own rounds.

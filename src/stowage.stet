@@ -2,6 +2,8 @@
 import ./pallets { Pallet }
 import ./truck { Floor, Length }
 
+part proofs/stowage
+
 // `front` is measured from the front wall, and `left` from the wall that's on the left of someone
 // who looks in at the door.
 pub data Placed { pallet: Pallet, front: Int, left: Int, is_turned: Bool }

@@ -89,3 +89,44 @@ proof fn out_of_reach(
     load_is_within_reach(truck.floor, listed, load, after_stop)
   }
 }
+
+proof fn reason_rules_out(
+  reason: Impossible,
+  truck: Truck,
+  listed: [Pallet],
+  hole_mm: Int,
+  load: [Placed],
+) {
+  require is_true_of(reason, truck, listed), plan.is_stowage_of(truck.floor, listed, load)
+
+  claim not plan.keeps_every_rule(truck, listed, hole_mm, load)
+
+  stowed = load.map(placed => placed.pallet)
+  match reason {
+    :too_big(_) => permutation_has_same_items(stowed, listed)
+    :too_much_floor => {
+      stowage.floor_is_not_overfull(truck.floor, load)
+      permutation_sum(stowed, listed, pallet => pallet.length_mm * pallet.width_mm)
+    }
+    :too_heavy(_, _) => permutation_sum(stowed, listed, pallet => Int(pallet.weight_kg))
+    :unbalanced(_) | :no_common_hole => {}
+  }
+}
+
+pub proof fn true_reason_leaves_no_plan(reason: Impossible, truck: Truck, listed: [Pallet]) {
+  require is_true_of(reason, truck, listed)
+
+  about is_true_of
+
+  claim plan.has_no_plan(truck, listed)
+
+  prove every hole_mm: Int {
+    every load: List<Placed> {
+      if plan.is_stowage_of(truck.floor, listed, load) {
+        not plan.keeps_every_rule(truck, listed, hole_mm, load)
+      }
+    }
+  } by {
+    reason_rules_out(reason, truck, listed, hole_mm, load)
+  }
+}

@@ -1,6 +1,8 @@
 // Finds the gaps that pallets could slide into.
 import ./stowage { Placed }
-import ./truck { Truck }
+import ./truck { Floor, Truck }
+
+part proofs/braces
 
 pub type Direction = lengthwise | sideways
 
@@ -22,6 +24,100 @@ pub data Gap {
   face: Span,  // Where it lies in the other.
 }
 
+// These say where a pallet lies in a direction, and then where it lies across that direction.
+spec fn start_of(p: Placed, direction: Direction) -> Int {
+  if direction is :lengthwise { p.front } else { p.left }
+}
+
+spec fn end_of(p: Placed, direction: Direction) -> Int {
+  if direction is :lengthwise { p.front + stowage.along(p) } else { p.left + stowage.across(p) }
+}
+
+spec fn far_wall_of(floor: Floor, direction: Direction) -> Int {
+  if direction is :lengthwise { floor.length_mm } else { floor.width_mm }
+}
+
+// Whether two pallets would meet along a fifth of either one's side.
+spec fn would_hold(a: Placed, b: Placed, direction: Direction) -> Bool {
+  side: Direction = if direction is :lengthwise { :sideways } else { :lengthwise }
+  shared = min(end_of(a, side), end_of(b, side)) - max(start_of(a, side), start_of(b, side))
+  5 * shared >= end_of(a, side) - start_of(a, side)
+    or 5 * shared >= end_of(b, side) - start_of(b, side)
+}
+
+spec fn is_aboard(load: [Placed], after_stop: Int, at: Int) -> Bool {
+  0 <= at < load.size and load[at].pallet.stop > after_stop
+}
+
+// One of the four ways that a pallet could slide. Onward is toward the door or the right wall.
+pub data Slide { at: Size, direction: Direction, is_onward: Bool }
+
+// Whether a pallet can go that far without passing a wall, or a pallet that would hold it.
+spec fn can_slide(floor: Floor, load: [Placed], after_stop: Int, slide: Slide, mm: Int) -> Bool {
+  opaque
+  if not is_aboard(load, after_stop, slide.at) { return false }
+  direction = slide.direction
+  p = load[slide.at]
+  start = start_of(p, direction)
+  end = end_of(p, direction)
+  (if slide.is_onward { end + mm <= far_wall_of(floor, direction) } else { start - mm >= 0 })
+    and every i in 0..load.size {
+      if is_aboard(load, after_stop, i) and would_hold(p, load[i], direction) {
+        if slide.is_onward {
+          not end <= start_of(load[i], direction) < end + mm
+        } else {
+          not start - mm < end_of(load[i], direction) <= start
+        }
+      }
+    }
+}
+
+// Whether a gap runs just from one of the things that it names to the other, and both are there.
+spec fn is_between_its_ends(floor: Floor, load: [Placed], after_stop: Int, gap: Gap) -> Bool {
+  direction = gap.direction
+  (if gap.before is some(at) {
+    is_aboard(load, after_stop, at) and gap.span.start == end_of(load[at], direction)
+  } else {
+    gap.span.start == 0
+  })
+    and (if gap.after is some(at) {
+      is_aboard(load, after_stop, at) and gap.span.end == start_of(load[at], direction)
+    } else {
+      gap.span.end == far_wall_of(floor, direction)
+    })
+    and (if gap.before is some(a) and gap.after is some(b) {
+      would_hold(load[a], load[b], direction)
+    })
+}
+
+// Whether a brace in this gap takes up all the room that a pallet has to slide.
+spec fn stops(floor: Floor, load: [Placed], after_stop: Int, gap: Gap, slide: Slide) -> Bool {
+  opaque
+  gap.direction == slide.direction
+    and (if slide.is_onward { gap.before } else { gap.after }) == slide.at
+    and is_between_its_ends(floor, load, after_stop, gap)
+    and can_slide(floor, load, after_stop, slide, gap.span.end - gap.span.start)
+}
+
+spec fn is_needed(truck: Truck, load: [Placed], after_stop: Int, gap: Gap) -> Bool {
+  opaque
+  gap.span.end - gap.span.start > truck.max_gap_mm
+    and any slide: Slide { stops(truck.floor, load, after_stop, gap, slide) }
+}
+
+// Whether some gap stops the slide, if that could go too far.
+spec fn is_braced(
+  truck: Truck,
+  load: [Placed],
+  after_stop: Int,
+  gaps: [Gap],
+  slide: Slide,
+) -> Bool {
+  if can_slide(truck.floor, load, after_stop, slide, truck.max_gap_mm + 1) {
+    any gap in gaps { stops(truck.floor, load, after_stop, gap, slide) }
+  }
+}
+
 // A pallet as it's seen when it slides in one direction.
 data Block { at: Size, span: Span, face: Span }
 
@@ -37,31 +133,89 @@ fn block(at: Size, placed: Placed, direction: Direction) -> Block {
 // A pallet would twist past a corner, so two only hold each other if they meet along at least a
 // fifth of the shorter one's side.
 fn can_hold(a: Block, b: Block) -> Bool {
+  claim result == blocks_hold(a, b)
+
   5 * a.face.shared_with(b.face).size() >= min(a.face.size(), b.face.size())
 }
 
 // Returns the gaps that need braces on one leg: first the lengthwise ones, and then the sideways.
 pub fn on_leg(truck: Truck, load: [Placed], after_stop: Int) -> List<Gap> {
-  var gaps = List<Gap>()
-  for direction in Direction.all {
-    var blocks = List<Block>()
-    for at, placed in load {
-      if placed.pallet.stop > after_stop { blocks.push(block(at, placed, direction)) }
-    }
+  claim every slide: Slide { is_braced(truck, load, after_stop, result, slide) }
+  claim every gap in result { is_needed(truck, load, after_stop, gap) }
 
-    far_wall = if direction is :lengthwise { truck.floor.length_mm } else { truck.floor.width_mm }
-    for one in blocks {
-      for gap in gaps_around(one, blocks, direction, far_wall) {
-        if gap.span.size() > truck.max_gap_mm { gaps.push_unique(gap) }
-      }
-    }
+  var gaps = List<Gap>()
+  for direction in Direction.all { add_gaps(truck, load, after_stop, direction, edit gaps) }
+  gaps
+}
+
+fn add_gaps(
+  truck: Truck,
+  load: [Placed],
+  after_stop: Int,
+  direction: Direction,
+  edit gaps: List<Gap>,
+) {
+  claim every gap in old gaps { gaps.has(gap) }
+  claim every gap in gaps {
+    (old gaps).has(gap) or is_needed(truck, load, after_stop, gap)
   }
 
-  gaps
+  claim every slide: Slide {
+    if slide.direction == direction { is_braced(truck, load, after_stop, gaps, slide) }
+  }
+
+  blocks = blocks_aboard(load, after_stop, direction)
+  far_wall = if direction is :lengthwise { truck.floor.length_mm } else { truck.floor.width_mm }
+  for done, one in blocks {
+    invariant every gap in old gaps { gaps.has(gap) }
+    invariant every gap in gaps {
+      (old gaps).has(gap) or is_needed(truck, load, after_stop, gap)
+    }
+
+    invariant every i in 0..done {
+      is_braced(truck, load, after_stop, gaps, Slide {
+        at: blocks[i].at,
+        direction,
+        is_onward: false,
+      })
+        and is_braced(truck, load, after_stop, gaps, Slide {
+          at: blocks[i].at,
+          direction,
+          is_onward: true,
+        })
+    }
+
+    [before, after] = gaps_around(one, blocks, direction, far_wall)
+    proof room_before_stops(truck, load, after_stop, direction, blocks, one, before)
+    proof room_after_stops(truck, load, after_stop, direction, blocks, one, after)
+    if before.span.size() > truck.max_gap_mm { gaps.push_unique(before) }
+    if after.span.size() > truck.max_gap_mm { gaps.push_unique(after) }
+  }
+}
+
+fn blocks_aboard(load: [Placed], after_stop: Int, direction: Direction) -> List<Block> {
+  claim are_blocks_of(load, after_stop, direction, result)
+
+  var blocks = List<Block>()
+  for at, placed in load {
+    invariant every one in blocks { is_block_of(load, after_stop, direction, one) }
+    invariant every i in 0..at {
+      if is_aboard(load, after_stop, i) {
+        any one in blocks { one.at == i }
+      }
+    }
+
+    if placed.pallet.stop > after_stop { blocks.push(block(at, placed, direction)) }
+  }
+
+  blocks
 }
 
 // Returns the space on each side of a block, up to the nearest thing that would stop it.
 fn gaps_around(one: Block, blocks: [Block], direction: Direction, far_wall: Int) -> [Gap; 2] {
+  claim is_room_before(one, blocks, direction, result[0])
+  claim is_room_after(one, blocks, direction, far_wall, result[1])
+
   (span, face) = (one.span, one.face)
   var before = Gap {
     direction,
@@ -79,7 +233,10 @@ fn gaps_around(one: Block, blocks: [Block], direction: Direction, far_wall: Int)
     face,
   }
 
-  for other in blocks {
+  for done, other in blocks {
+    invariant is_room_before(one, blocks[..done], direction, before)
+    invariant is_room_after(one, blocks[..done], direction, far_wall, after)
+
     if not can_hold(one, other) { continue }
     if before.span.start < other.span.end <= span.start { before = between(other, one, direction) }
     if span.end <= other.span.start < after.span.end { after = between(one, other, direction) }

@@ -1,4 +1,5 @@
 // Finds the gaps that pallets could slide into.
+import ./plan { Plan }
 import ./stowage { Placed }
 import ./truck { Floor, Truck }
 
@@ -137,6 +138,64 @@ fn can_hold(a: Block, b: Block) -> Bool {
 
   5 * a.face.shared_with(b.face).size() >= min(a.face.size(), b.face.size())
 }
+
+// The gaps that first need braces on one leg.
+pub data Opening { after_stop: Int, gaps: List<Gap> }
+
+// Returns the new gaps of each leg but the last, which has no freight.
+pub fn on_trip(plan: Plan) -> List<Opening> {
+  spec legs = plan.legs
+  claim result.size == legs.size - 1
+  claim every at, opening in result { opening.after_stop == legs[at].after_stop }
+
+  // On no leg can a pallet slide too far, but into a gap that has been listed by then.
+  claim every at, leg in legs {
+    every slide: Slide {
+      is_braced(
+        plan.truck,
+        plan.load,
+        leg.after_stop,
+        listed_in(result[..min(at + 1, result.size)]),
+        slide,
+      )
+    }
+  }
+
+  // Nor is a gap listed on a leg that doesn't need it.
+  claim every opening in result {
+    every gap in opening.gaps { is_needed(plan.truck, plan.load, opening.after_stop, gap) }
+  }
+
+  var openings = List<Opening>(), braced = List<Gap>()
+  for done, leg in plan.legs.first_items(plan.legs.size - 1) {
+    invariant openings.size == done
+    invariant every at, opening in openings { opening.after_stop == legs[at].after_stop }
+    invariant every gap in braced { listed_in(openings).has(gap) }
+    invariant every at in 0..done {
+      every slide: Slide {
+        is_braced(plan.truck, plan.load, legs[at].after_stop, listed_in(openings[..at + 1]), slide)
+      }
+    }
+
+    invariant every opening in openings {
+      every gap in opening.gaps { is_needed(plan.truck, plan.load, opening.after_stop, gap) }
+    }
+
+    gaps = on_leg(plan.truck, plan.load, leg.after_stop)
+    openings.push(Opening {
+      after_stop: leg.after_stop,
+      gaps: gaps.filter(gap => not braced.has(gap)),
+    })
+
+    prove every gap in gaps { listed_in(openings).has(gap) }
+    braced = gaps
+  }
+
+  prove every placed in plan.load { placed.pallet.stop <= legs[legs.size - 1].after_stop }
+  openings
+}
+
+spec fn listed_in(openings: [Opening]) -> [Gap] { openings.flat_map(opening => opening.gaps) }
 
 // Returns the gaps that need braces on one leg: first the lengthwise ones, and then the sideways.
 pub fn on_leg(truck: Truck, load: [Placed], after_stop: Int) -> List<Gap> {

@@ -16,6 +16,18 @@ pub data Pallet {
 
 // Returns the stops in the order that they're made.
 pub fn stops(pallets: [Pallet]) -> List<Stop> {
+  claim every pallet in pallets {
+    any stop in result { stop == pallet.stop }
+  }
+
+  claim every stop in result {
+    any pallet in pallets { pallet.stop == stop }
+  }
+
+  claim every j in 0..result.size {
+    every i in 0..j { result[i] < result[j] }
+  }
+
   var found = pallets.map(pallet => pallet.stop)
   found.sort()
   found.dedup()

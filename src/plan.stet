@@ -27,6 +27,14 @@ pub type Plan {
     any leg in @legs { leg.after_stop == placed.pallet.stop }
   }
 
+  // Nor is one made up or repeated, and they're in the order that they're driven.
+  claim every leg in @legs {
+    leg.after_stop == 0 or any placed in @load { placed.pallet.stop == leg.after_stop }
+  }
+  claim every j in 0..@legs.size {
+    every i in 0..j { @legs[i].after_stop < @legs[j].after_stop }
+  }
+
 pub spec fn kg_aboard(load: [Placed], after_stop: Int) -> Int {
   load.sum(p => if p.pallet.stop > after_stop { p.pallet.weight_kg } else { 0 })
 }
@@ -120,7 +128,35 @@ pub fn Plan.of(truck: Truck, listed: [Pallet], hole_mm: Mm, proposal: [Placed]) 
   if not stowage.follows_rules(truck.floor, load) { return none }
 
   var legs: List<Leg> = [try legal_leg(truck, hole_mm, load, 0)]
-  for stop in pallets.stops(listed) { legs.push(try legal_leg(truck, hole_mm, load, stop)) }
+  stops = pallets.stops(listed)
+  for done, stop in stops {
+    invariant legs.size == done + 1 and legs[0].after_stop == 0
+    invariant every at in 0..done { legs[at + 1].after_stop == stops[at] }
+    invariant every leg in legs { is_true_and_legal(truck, hole_mm, load, leg) }
+
+    legs.push(try legal_leg(truck, hole_mm, load, stop))
+  }
+
+  prove every at in 1..legs.size { legs[at].after_stop == stops[at - 1] }
+  prove every pallet in listed {
+    any placed in proposal { placed.pallet == pallet }
+  }
+
+  prove every pallet in listed {
+    any placed in load { placed.pallet == pallet }
+  } by {
+    permutation_has_same_items(load, proposal)
+  }
+
+  prove every stop in stops {
+    any placed in load { placed.pallet.stop == stop }
+  }
+
+  prove every placed in load {
+    any stop in stops { placed.pallet.stop == stop }
+  } by {
+    permutation_has_same_items(load, proposal)
+  }
 
   Plan { truck, hole_mm, load, legs }
 }

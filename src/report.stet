@@ -88,17 +88,13 @@ fn aligned(lines: [List<Text>], text_columns: [Int]) -> Text {
 
 // Lists each gap on the leg where it first opens.
 fn brace_list(plan: Plan) -> Text {
-  var text = "BRACES (gaps over {plan.truck.max_gap_mm.with_commas()} mm)\n", braced = List<Gap>()
-  for leg in plan.legs.first_items(plan.legs.size - 1) {
-    gaps = braces.on_leg(plan.truck, plan.load, leg.after_stop)
-    opened = gaps.filter(gap => not braced.has(gap))
-    text += "{leg_name(leg.after_stop)}{if leg.after_stop == 0 { "" } else { ", add" }}:"
-    text += if opened.is_empty() { " none\n" } else { "\n" }
-    for gap in opened {
+  var text = "BRACES (gaps over {plan.truck.max_gap_mm.with_commas()} mm)\n"
+  for opening in braces.on_trip(plan) {
+    text += "{leg_name(opening.after_stop)}{if opening.after_stop == 0 { "" } else { ", add" }}:"
+    text += if opening.gaps.is_empty() { " none\n" } else { "\n" }
+    for gap in opening.gaps {
       text += "{gap.span.size().with_commas().pad_start(8)} mm  {describe(gap)}\n"
     }
-
-    braced = gaps
   }
 
   text

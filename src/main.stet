@@ -39,6 +39,15 @@ fn read<T: Owned, E: Shown>(file: cli.File, parse: fn(Str) -> T fails E) -> T {
 
 fn run(options: Options) {
   claim before search.find_plan(_, _, effort) { effort == options.effort }
+  claim before search.find_plan(given_truck, given_pallets, _) {
+    (any truck.parse(_) returned parsed { parsed == given_truck })
+      and any pallets.parse(_) returned parsed { parsed == given_pallets }
+  }
+
+  // What's printed is the page of the plan that was found, and nothing else.
+  claim if succeeds {
+    any search.find_plan(_, _, _) returned plan { io.printed() == report.of_plan(plan) }
+  }
 
   vehicle = read(options.truck, text => truck.parse(text))
   listed = read(options.pallets, text => pallets.parse(text))

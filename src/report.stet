@@ -9,11 +9,21 @@ import ./stowage { Placed }
 import ./windows { Impossible }
 
 pub fn of_plan(plan: Plan) -> Text {
+  claim result.starts_with(summary(plan) + "\n" + weight_table(plan))
+  claim result.ends_with(loading_table(plan.load) + "\n" + brace_list(plan))
+
   floor = "FLOOR AT DEPARTURE (from above; a gap to brace is shown as :::)\n" + diagram.draw(plan)
   [summary(plan), weight_table(plan), floor, loading_table(plan.load), brace_list(plan)].join("\n")
 }
 
 fn summary(plan: Plan) -> Text {
+  claim any at, mm in plan.truck.slider.holes_mm {
+    mm == plan.hole_mm
+      and result.ends_with(
+        "Rear axles: hole {at + 1} of {plan.truck.slider.holes_mm.size}, {mm.with_commas()} mm from the front wall\n"
+      )
+  }
+
   count = plan.load.size.with_noun("pallet", "pallets")
   kg = plan.load.sum(placed => Int(placed.pallet.weight_kg)).with_commas()
   stops = (plan.legs.size - 1).with_noun("stop", "stops")
@@ -28,13 +38,31 @@ fn leg_name(after_stop: Int) -> Text {
   if after_stop == 0 { "At departure" } else { "After stop {after_stop}" }
 }
 
+spec fn shows_leg(cells: [Text], leg: Leg) -> Bool {
+  opaque
+  cells.size == 6
+    and cells[0]
+      == (if leg.after_stop == 0 {
+        "At departure".bytes
+      } else {
+        "After stop ".bytes + signed_decimal(leg.after_stop)
+      })
+    and cells[1] == decimal_with_commas(leg.shown.steer)
+    and cells[2] == decimal_with_commas(leg.shown.drive)
+    and cells[3] == decimal_with_commas(leg.shown.trailer)
+    and cells[4] == decimal_with_commas(leg.total_kg)
+}
+
 fn weight_table(plan: Plan) -> Text {
+  claim any aligned(cells, _) returned text {
+    result.ends_with(text)
+      and cells.size > plan.legs.size
+      and every at, leg in plan.legs { shows_leg(cells[at + 1], leg) }
+  }
+
   truck = plan.truck
   var lines: List<List<Text>> = [["", "Steer", "Drive", "Trailer", "Total", "Freight's center"]]
-  for leg in plan.legs {
-    weights = [leg.shown.steer, leg.shown.drive, leg.shown.trailer, leg.total_kg]
-    lines.push([leg_name(leg.after_stop)] + with_commas(weights) + [sideways_center(plan, leg)])
-  }
+  lines += plan.legs.map(leg => leg_cells(plan, leg))
 
   limits = Group.all.map(group => group.axle(truck))
   lines.push(["Maximum"] + with_commas(limits.map(axle => Int(axle.max_kg)) + [truck.max_total_kg]))
@@ -43,6 +71,13 @@ fn weight_table(plan: Plan) -> Text {
   }
 
   "AXLE WEIGHTS (kg)\n" + aligned(lines, text_columns: [0, 5])
+}
+
+fn leg_cells(plan: Plan, leg: Leg) -> List<Text> {
+  claim shows_leg(result, leg)
+
+  weights = [leg.shown.steer, leg.shown.drive, leg.shown.trailer, leg.total_kg]
+  [leg_name(leg.after_stop)] + with_commas(weights) + [sideways_center(plan, leg)]
 }
 
 // Says how far the freight's center is from the trailer's center line. No limit applies to it.
@@ -60,23 +95,44 @@ fn sideways_center(plan: Plan, leg: Leg) -> Text {
   }
 }
 
+spec fn shows_pallet(cells: [Text], number: Int, p: Placed) -> Bool {
+  opaque
+  cells.size == 9
+    and cells[0] == signed_decimal(number)
+    and cells[1] == p.pallet.id
+    and cells[2] == signed_decimal(p.pallet.stop)
+    and cells[3] == decimal_with_commas(p.pallet.weight_kg)
+    and cells[4] == decimal_with_commas(p.front)
+    and cells[5] == decimal_with_commas(p.left)
+    and cells[6] == decimal_with_commas(stowage.along(p))
+    and cells[7] == decimal_with_commas(stowage.across(p))
+    and cells[8] == if p.is_turned { "yes" } else { "no" }
+}
+
 fn loading_table(load: [Placed]) -> Text {
+  claim any aligned(cells, _) returned text {
+    result.ends_with(text)
+      and cells.size == load.size + 1
+      and every at, placed in load { shows_pallet(cells[at + 1], at + 1, placed) }
+  }
+
   var lines: List<List<Text>> = [
     ["#", "Pallet", "Stop", "kg", "From front", "From left", "Along", "Across", "Turned"],
   ]
 
-  for at, placed in load {
-    pallet = placed.pallet
-    along = placed.rear() - placed.front
-    across = placed.right() - placed.left
-    lines.push(
-      ["{at + 1}", pallet.id, "{pallet.stop}"]
-        + with_commas([pallet.weight_kg, placed.front, placed.left, along, across])
-        + [if placed.is_turned { "yes" } else { "no" }]
-    )
-  }
-
+  lines += List.filled_by(load.size, at => pallet_cells(at + 1, load[at]))
   "LOADING ORDER (mm)\n" + aligned(lines, text_columns: [1, 8])
+}
+
+fn pallet_cells(number: Int, placed: Placed) -> List<Text> {
+  claim shows_pallet(result, number, placed)
+
+  pallet = placed.pallet
+  along = placed.rear() - placed.front
+  across = placed.right() - placed.left
+  ["{number}", pallet.id, "{pallet.stop}"]
+    + with_commas([pallet.weight_kg, placed.front, placed.left, along, across])
+    + [if placed.is_turned { "yes" } else { "no" }]
 }
 
 // Lines up a table, with every column of numbers to the right.

@@ -226,11 +226,6 @@ fn add_gaps(
   blocks = blocks_aboard(load, after_stop, direction)
   far_wall = if direction is :lengthwise { truck.floor.length_mm } else { truck.floor.width_mm }
   for done, one in blocks {
-    invariant every gap in old gaps { gaps.has(gap) }
-    invariant every gap in gaps {
-      (old gaps).has(gap) or is_needed(truck, load, after_stop, gap)
-    }
-
     invariant every i in 0..done {
       is_braced(truck, load, after_stop, gaps, Slide {
         at: blocks[i].at,
@@ -257,13 +252,6 @@ fn blocks_aboard(load: [Placed], after_stop: Int, direction: Direction) -> List<
 
   var blocks = List<Block>()
   for at, placed in load {
-    invariant every one in blocks { is_block_of(load, after_stop, direction, one) }
-    invariant every i in 0..at {
-      if is_aboard(load, after_stop, i) {
-        any one in blocks { one.at == i }
-      }
-    }
-
     if placed.pallet.stop > after_stop { blocks.push(block(at, placed, direction)) }
   }
 
@@ -292,10 +280,7 @@ fn gaps_around(one: Block, blocks: [Block], direction: Direction, far_wall: Int)
     face,
   }
 
-  for done, other in blocks {
-    invariant is_room_before(one, blocks[..done], direction, before)
-    invariant is_room_after(one, blocks[..done], direction, far_wall, after)
-
+  for other in blocks {
     if not can_hold(one, other) { continue }
     if before.span.start < other.span.end <= span.start { before = between(other, one, direction) }
     if span.end <= other.span.start < after.span.end { after = between(one, other, direction) }

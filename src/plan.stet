@@ -132,30 +132,8 @@ pub fn Plan.of(truck: Truck, listed: [Pallet], hole_mm: Mm, proposal: [Placed]) 
   for done, stop in stops {
     invariant legs.size == done + 1 and legs[0].after_stop == 0
     invariant every at in 0..done { legs[at + 1].after_stop == stops[at] }
-    invariant every leg in legs { is_true_and_legal(truck, hole_mm, load, leg) }
 
     legs.push(try legal_leg(truck, hole_mm, load, stop))
-  }
-
-  prove every at in 1..legs.size { legs[at].after_stop == stops[at - 1] }
-  prove every pallet in listed {
-    any placed in proposal { placed.pallet == pallet }
-  }
-
-  prove every pallet in listed {
-    any placed in load { placed.pallet == pallet }
-  } by {
-    permutation_has_same_items(load, proposal)
-  }
-
-  prove every stop in stops {
-    any placed in load { placed.pallet.stop == stop }
-  }
-
-  prove every placed in load {
-    any stop in stops { placed.pallet.stop == stop }
-  } by {
-    permutation_has_same_items(load, proposal)
   }
 
   Plan { truck, hole_mm, load, legs }

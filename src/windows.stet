@@ -88,7 +88,6 @@ pub fn usable_holes(truck: Truck, listed: [Pallet]) -> List<Hole> {
   var is_ruled_out = List.filled(holes.size, false)
   for after_stop in pallets.leg_starts(listed) {
     invariant holes.size == truck.slider.holes_mm.size and is_ruled_out.size == holes.size
-    invariant every i in 0..holes.size { holes[i].mm == truck.slider.holes_mm[i] }
     invariant every i in 0..holes.size {
       if is_ruled_out[i] { fails_some_leg(truck, listed, truck.slider.holes_mm[i]) }
     }
@@ -99,12 +98,6 @@ pub fn usable_holes(truck: Truck, listed: [Pallet]) -> List<Hole> {
 
     var suits_any = false
     for at in 0..holes.size {
-      invariant holes.size == truck.slider.holes_mm.size and is_ruled_out.size == holes.size
-      invariant every i in 0..holes.size { holes[i].mm == truck.slider.holes_mm[i] }
-      invariant every i in 0..holes.size {
-        if is_ruled_out[i] { fails_some_leg(truck, listed, truck.slider.holes_mm[i]) }
-      }
-
       invariant suits_any or every i in 0..at {
         is_unbalanced(truck, listed, truck.slider.holes_mm[i], after_stop)
       }
@@ -183,6 +176,8 @@ fn window(truck: Truck, hole_mm: Mm, kg: Int) -> Window {
     first_where(-far, far + 1, moment => not is_nose_heavy(truck, hole_mm, Freight { kg, moment }))
   past = first_where(-far, far + 1, moment => is_tail_heavy(truck, hole_mm, Freight { kg, moment }))
   prove -far <= least <= far + 1 and -far <= past <= far + 1
+
+  // An axle is past a limit just outside each end, and further out it's no better.
   prove least == -far or axles.needs_freight_back(truck, hole_mm, kg, least - 1)
   prove past > far or axles.needs_freight_forward(truck, hole_mm, kg, past)
   prove every moment in -far..=far {

@@ -43,11 +43,6 @@ proof fn same_side(a: Int, a_unit: Int, b: Int, b_unit: Int, axle: Axle) {
 
   claim (a > axle.max_kg * a_unit) == (b > axle.max_kg * b_unit)
   claim (a < axle.min_kg * a_unit) == (b < axle.min_kg * b_unit)
-
-  scaling_keeps_order(a, axle.max_kg * a_unit, b_unit)
-  scaling_keeps_order(b, axle.max_kg * b_unit, a_unit)
-  scaling_keeps_order(a, axle.min_kg * a_unit, b_unit)
-  scaling_keeps_order(b, axle.min_kg * b_unit, a_unit)
 }
 
 // Whether an axle is past a limit in a way that only moving the freight back could mend.
@@ -76,10 +71,6 @@ pub proof fn weight_follows_freight(truck: Truck, hole_mm: Int, kg: Int, fore: I
   claim if needs_freight_forward(truck, hole_mm, kg, fore) {
     needs_freight_forward(truck, hole_mm, kg, aft)
   }
-
-  mul_monotonic(fore, aft, truck.tractor.wheelbase_mm)
-  mul_monotonic(fore, aft, truck.tractor.fifth_wheel_mm)
-  mul_monotonic(fore, aft, truck.tractor.wheelbase_mm - truck.tractor.fifth_wheel_mm)
 }
 
 // Weights that obey the laws pass the same limits as the solution does, whatever their unit.

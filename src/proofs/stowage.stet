@@ -23,9 +23,6 @@ proof fn square_is_covered_once(floor: Floor, load: [Placed], x: Int, y: Int) {
   if load.last() is some(last) {
     rest = load[..load.size - 1]
     square_is_covered_once(floor, rest, x, y)
-    prove if covers(last, x, y) {
-      every p in rest { not covers(p, x, y) }
-    }
   }
 }
 
@@ -56,9 +53,6 @@ proof fn strip_is_not_overfull(floor: Floor, load: [Placed], y: Int) {
     prove every p in load {
       strip_cover(p, y) == strip_cover(p, y - 1) + lane_cover(p, floor.length_mm, y - 1)
     }
-
-    prove load.sum(p => strip_cover(p, y))
-      == load.sum(p => strip_cover(p, y - 1)) + load.sum(p => lane_cover(p, floor.length_mm, y - 1))
   }
 }
 
@@ -68,7 +62,4 @@ pub proof fn floor_is_not_overfull(floor: Floor, load: [Placed]) {
   claim load.sum(p => p.pallet.length_mm * p.pallet.width_mm) <= floor.length_mm * floor.width_mm
 
   strip_is_not_overfull(floor, load, floor.width_mm)
-  prove every p in load {
-    strip_cover(p, floor.width_mm) == p.pallet.length_mm * p.pallet.width_mm
-  }
 }

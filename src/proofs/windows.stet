@@ -30,16 +30,6 @@ proof fn sum_over_load(listed: [Pallet], load: [Placed], after_stop: Int, f: fn(
   })
 }
 
-proof fn pallet_is_within_reach(floor: Floor, placed: Placed) {
-  require stowage.stands_well(floor, placed)
-
-  claim 0
-    <= least_moment(placed.pallet)
-    <= plan.moment_of(placed)
-    <= most_moment(floor, placed.pallet)
-  claim plan.moment_of(placed) <= 2 * longest_mm * placed.pallet.weight_kg
-}
-
 proof fn load_is_within_reach(floor: Floor, listed: [Pallet], load: [Placed], after_stop: Int) {
   require plan.is_stowage_of(floor, listed, load)
 
@@ -56,8 +46,6 @@ proof fn load_is_within_reach(floor: Floor, listed: [Pallet], load: [Placed], af
   prove every placed in load {
     0 <= least_moment(placed.pallet) <= plan.moment_of(placed) <= most_moment(floor, placed.pallet)
       and plan.moment_of(placed) <= 2 * longest_mm * placed.pallet.weight_kg
-  } by {
-    pallet_is_within_reach(floor, placed)
   }
 }
 

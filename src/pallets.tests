@@ -39,6 +39,12 @@ test "a column that's misspelled or missing is refused" {
   expect refusal("id,length_mm,width_mm,weight_kg\nA,1,1,1\n").contains("stop")
 }
 
+test "a no isn't lost to a column that has no name, or that's there twice" {
+  expect refusal("id,length_mm,width_mm,weight_kg,stop\nA,1,1,1,1,no\n")
+    == "a row has a different number of cells than the header, on line 2"
+  expect refusal("CAN_TURN,{header}no,A,1,1,1,1,\n") == "two columns have the same name, on line 1"
+}
+
 test "an empty list is refused" { expect refusal(each("", header)) == "no pallets are listed" }
 
 test "stops are made in rising order, and their numbers may skip" {

@@ -65,3 +65,14 @@ test "the page of any plan keeps the rules, and its hole and positions give its 
   plan = scattered(seed)
   page.expect_true(of_plan(plan), plan.truck, plan.load.map(placed => placed.pallet))
 }
+
+test "a refusal names its leg, and which way the axle misses" {
+  expect of_impossible(:unbalanced(7))
+    == "no plan is possible: after stop 7, an axle is outside its limits wherever the freight and the slider are"
+  expect of_impossible(:no_common_hole)
+    == "no plan is possible: no one hole of the slider keeps the axles within their limits on every leg"
+  expect of_not_found(:axle(2, :steer, -1_250))
+    .contains("the best try left the steer axle 1,250 kg under the limit after stop 2.")
+  expect of_not_found(:axle(0, :trailer, 3))
+    .contains("the best try left the trailer axles 3 kg over the limit at departure.")
+}

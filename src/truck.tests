@@ -18,6 +18,10 @@ test "a misspelled limit is refused" {
     == `"steer": line 10: the name at column 32 isn't allowed here`
 }
 
+test "a limit that's given twice is refused" {
+  expect refusal("36250", `100, "max_total_kg": 36250`) == `"max_total_kg": appears twice`
+}
+
 test "a truck that makes no sense is refused" {
   expect refusal("16000", "0").contains("floor.length_mm")
   expect refusal("16000", "100001").contains("floor.length_mm")

@@ -29,6 +29,12 @@ mv out first
 expect_exit 0 "$PROGRAM" "$examples/truck.json" "$examples/pallets.csv"
 diff first out
 
+# A page that couldn't be written mustn't pass for a plan.
+if [ -w /dev/full ]; then
+  expect_exit 4 sh -c '"$@" > /dev/full' sh "$PROGRAM" "$examples/truck.json" "$examples/pallets.csv"
+  expect_text err 'the output is incomplete'
+fi
+
 expect_exit 2 "$PROGRAM" "$examples/truck.json" missing
 expect_text err 'no such file or folder'
 

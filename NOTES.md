@@ -21,6 +21,7 @@
 5. A pallet that mustn't be turned isn't.
 6. No gap that a pallet could slide too far into is left off the list of braces.
 7. I'm told that a load is impossible only if it is.
+8. If I set the hole and load the pallets as the page says, I get the weights that it shows.
 
 ## Other rules that a user would notice
 - Pallets aren't stacked, and may touch each other and the walls. Add any clearance to their sizes.

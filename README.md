@@ -67,19 +67,40 @@ measured back from the inside of the trailer's front wall, to the middle of a gr
 - The slider is in one of its holes, and every group of axles and the whole vehicle are within their
   limits at departure and after each stop. That's so both before and after rounding.
 
-**Proved:** on every leg of a plan, the exact axle weights obey the laws of balance for the pallets
-still aboard, with the truck standing on level ground. The rounded weights are each less than a
-kilogram from those, and add up to the empty truck plus its freight, to the kilogram.
+**Proved,** for any truck and pallets once they've been read:
+- **The weights.** On every leg of a plan, the exact axle weights obey the laws of balance for the
+  pallets still aboard, with the truck standing on level ground. The rounded weights are each less
+  than a kilogram from those, and add up to the empty truck plus its freight, to the kilogram.
+- **"No plan is possible".** Exit code 1 is given only if no hole and no placing of the pallets, in
+  whole millimeters, keeps the rules above, and the reason that's chosen is true. The converse isn't
+  promised: some impossible loads get code 3. The message's wording is only tested.
+- **The braces.** If, on any leg, a pallet could slide straight ahead, back or sideways by more than
+  `max_gap_mm`, that gap is found for that leg or an earlier one, with its size and what's at each
+  end. No gap is found for a leg that doesn't need it. A pallet counts as stopped by a wall, the
+  door, or a pallet that meets a fifth of the shorter one's side. Each gap is judged alone, so
+  several narrow ones in a line aren't added up. Printing the gaps that were found is only tested.
+- **The page.** What's printed is the page of the plan that passed the check. It names that plan's
+  hole, by number and position. Its tables are given a row for each leg, with that leg's weights,
+  and one for each pallet, with its id, stop, weight, position, sides and turn. Lining those rows
+  up under their headings is only tested.
+
+The proofs are about runs that finish. They don't rule out a crash.
 
 **Only tested:**
-- Reading the files, and printing the plan's tables and diagram.
-- Finding the gaps that need braces.
-- That a load is called impossible only if it is.
+- Reading the files.
+- The page as a whole. A test reads the printed text back, and checks it against the truck and the
+  list with its own arithmetic: that the hole and the positions give the weights, that the pallets
+  can be loaded in that order and leave at their stops, that the braces are right on every leg and
+  listed once, and the totals, the limits and the freight's center. It's run on the search's plans
+  and on randomly scattered ones.
+- The diagram, on a few plans, and that its labels are always whole.
 - That the search finds a plan where there is one. It's tried on loads that were built around a
   known plan, with 5 kg and no floor to spare. It may miss one, and it doesn't promise the fewest
-  braces.
+  braces. It's proved to run at least 8 rounds for each unit of `--effort`, but not that they help.
+- How near a search that gave up says that it came.
 
 ## The code
 `search` proposes loading orders, which `moves` varies, `rows` lays out, and `judge` scores against
 the `windows` that the axles allow. `plan` accepts the best only if it keeps the rules of `stowage`
-and `axles`. `report` prints it, with `diagram` and `braces`.
+and `axles`. `report` prints it, with `diagram` and `braces`. The lemmas are in src/proofs/, and
+src/page.tests is the test's reader of the printed page.

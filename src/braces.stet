@@ -25,7 +25,7 @@ pub data Gap {
   face: Span,  // Where it lies in the other.
 }
 
-// These say where a pallet lies in a direction, and then where it lies across that direction.
+// The spec functions from here to `is_braced` say which gaps need braces, in terms of the pallets.
 spec fn start_of(p: Placed, direction: Direction) -> Int {
   if direction is :lengthwise { p.front } else { p.left }
 }
@@ -51,7 +51,7 @@ spec fn is_aboard(load: [Placed], after_stop: Int, at: Int) -> Bool {
 }
 
 // One of the four ways that a pallet could slide. Onward is toward the door or the right wall.
-pub data Slide { at: Size, direction: Direction, is_onward: Bool }
+data Slide { at: Size, direction: Direction, is_onward: Bool }
 
 // Whether a pallet can go that far without passing a wall, or a pallet that would hold it.
 spec fn can_slide(floor: Floor, load: [Placed], after_stop: Int, slide: Slide, mm: Int) -> Bool {

@@ -76,3 +76,14 @@ test "where it's free to choose, rows go to both walls and a gap is a round numb
   expect plan.load[7].rear() > 4_800  // So there's a gap somewhere.
   expect plan.load.all(placed => placed.front % 50 == 0)
 }
+
+// Three lanes of 600, 1,000 and 850 mm fill the width, so the middle one is off center.
+test "long bundles are loaded in three lanes, one for each stop" {
+  bundles = [(3, 600), (2, 1_000), (1, 850)].map(((stop, width_mm)) => Pallet {
+    ..pallet(stop),
+    length_mm: 6_500,
+    width_mm,
+  })
+
+  expect_true_weights(find_plan(round_truck(), bundles + bundles))
+}

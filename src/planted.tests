@@ -66,7 +66,7 @@ fn random_row(edit rng: Rng, kinds: [(Length, Length)]) -> List<Shape> {
 
 // Returns flush rows of pallets with their middles, and where the last row ends. Each row is the
 // fullest of several, so that the load can't be packed much tighter.
-fn stow(edit rng: Rng) -> (List<(Pallet, F64)>, Int) {
+fn stow_in_rows(edit rng: Rng) -> (List<(Pallet, F64)>, Int) {
   kinds = rng.sample(sizes, rng.between(1, 4))
   length = rng.between(9_000, 15_000)
   heaviest = rng.between(600, 1_500)
@@ -103,10 +103,43 @@ fn stow(edit rng: Rng) -> (List<(Pallet, F64)>, Int) {
   (stowed, front)
 }
 
+// Like `stow_in_rows`, but for long bundles in three or four lanes that fill the width. Each lane
+// has its own stops, so the bundles don't form rows.
+fn stow_in_lanes(edit rng: Rng) -> (List<(Pallet, F64)>, Int) {
+  var widths = List<Int>()
+  while widths.size < 3 or not floor_width - 150 <= widths.sum() <= floor_width {
+    if widths.size == 4 { widths.clear() }
+    widths.push(50 * rng.between(8, 22))
+  }
+
+  var stowed = List<(Pallet, F64)>(), reach = 0
+  for width_mm in widths {
+    count = rng.between(1, 3)
+    length_mm = rng.between(12_000, 13_600) / count
+    var stop = rng.between(3, 100)
+    for at in 0..count {
+      weight_kg = rng.between(200, 5_000 / count)
+      pallet = Pallet { id: "P{stowed.size}", length_mm, width_mm, weight_kg, stop }
+      stowed.push((pallet, F64(at * length_mm) + F64(length_mm) / 2.0))
+      if rng.chance(0.4) { stop -= 1 }
+    }
+
+    reach = max(reach, count * length_mm)
+  }
+
+  (stowed, reach)
+}
+
+pub type Pattern = rows | lanes
+
 // The planted plan has `spare_kg` to spare on the drive and trailer axles, and no floor at all.
-pub fn plant(seed: Int, spare_kg: Int) -> Planted {
+pub fn plant(pattern: Pattern, seed: Int, spare_kg: Int) -> Planted {
   var rng = random.new(seed)
-  (stowed, length_mm) = stow(edit rng)
+  (stowed, length_mm) = match pattern {
+    :rows => stow_in_rows(edit rng)
+    :lanes => stow_in_lanes(edit rng)
+  }
+
   var truck = Truck {
     floor: Floor { length_mm, width_mm: floor_width },
     kingpin_mm: 900,

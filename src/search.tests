@@ -22,7 +22,7 @@ fn expect_true_weights(plan: Plan) {
 
 test "a plan is found where one was planted, with 5 kg and no floor to spare" {
   set_time_limit(120s)
-  load = planted.plant(each(0..16), spare_kg: 5)
+  load = planted.plant(each(:rows, :lanes), each(0..16), spare_kg: 5)
   plan = find_plan(load.truck, load.listed)
   expect_true_weights(plan)
   page.expect_true(report.of_plan(plan), load.truck, load.listed)

@@ -64,7 +64,7 @@ test "a hole has to suit every leg, including the empty one" {
 }
 
 test "a load that has a plan is never called impossible, even with nothing to spare" (seed: u32) {
-  load = planted.plant(seed, spare_kg: 0)
+  load = planted.plant(each(:rows, :lanes), seed, spare_kg: 0)
   expect usable_holes(load.truck, load.listed).size > 0
 }
 

@@ -30,6 +30,8 @@
   unturned pallets, and room for 200 kg to move between the kingpin and the trailer's axles.
 - A row may hold pallets for more than one stop. Each pallet is pushed forward until it meets
   something, unless the plan leaves a gap, so a row of unlike pallets may be staggered.
+- A row stands at a wall, at both or in the middle. It's put anywhere else, as for a lane between two
+  others, only if no plan is found without that.
 - The space behind the last pallets counts as a gap, and so does what a delivery opens up. Each gap is
   listed on the leg where it first appears, and the diagram shows those at departure.
 - Each gap is judged alone, so several narrow ones in a line aren't added up.

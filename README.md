@@ -95,8 +95,9 @@ The proofs are about runs that finish. They don't rule out a crash.
   and on randomly scattered ones.
 - The diagram, on a few plans, and that its labels are always whole.
 - That the search finds a plan where there is one. It's tried on loads that were built around a
-  known plan, with 5 kg and no floor to spare. It may miss one, and it doesn't promise the fewest
-  braces. It's proved to run at least 8 rounds for each unit of `--effort`, but not that they help.
+  known plan, in rows or in lanes, with 5 kg and no floor to spare. It may miss one, most often where
+  long freight has to fill the floor in lanes, and it doesn't promise the fewest braces. It's proved
+  to run at least 8 rounds for each unit of `--effort`, but not that they help.
 - How near a search that gave up says that it came.
 
 ## The code

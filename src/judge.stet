@@ -7,7 +7,7 @@ import ./windows { Hole }
 // What each flaw of a legal plan costs, in braces. Only their sizes next to each other matter.
 const lengthwise_gap = 2.0  // It needs a bulkhead across the row.
 const gap_meter = 0.15      // A long gap is harder to brace than a short one.
-const uneven_row = 0.3      // It's packed to one wall.
+const uneven_row = 0.3      // It's packed to one side.
 const odd_gap = 0.02        // It isn't a round number to measure out.
 const turned_pallet = 0.02  // Enough that no pallet is turned for nothing.
 const lopsided_kg = 0.005   // For weight that's moved from one side's wheels to the other's.
@@ -134,6 +134,6 @@ fn Judge.bracing(self, row: Row) -> F64 {
 }
 
 fn awkwardness(row: Row, lead: Slot) -> F64 {
-  (if lead.packing is :to_wall { uneven_row } else { 0.0 })
+  (if lead.packing is :even { 0.0 } else { uneven_row })
     + (if row.gap_mm % 50 != 0 { odd_gap } else { 0.0 })
 }

@@ -3,7 +3,7 @@
 // Every one keeps later stops first, and every pallet turned a way that it's allowed to stand.
 import random { Rng }
 import ./pallets { Pallet }
-import ./rows { Slot }
+import ./rows { Packing, Slot }
 import ./stowage { breadth, depth }
 import ./truck { Floor, Mm }
 import ./windows { can_stand }
@@ -67,6 +67,22 @@ pub fn change(floor: Floor, listed: [Pallet], edit slots: List<Slot>, edit rng: 
     70..=74 => slots[at].packing = if slots[at].packing is :even { :to_wall } else { :even }
     75..=79 => slots[at].starts_right = not slots[at].starts_right
     else => change_gap(floor, edit slots, at, edit rng)
+  }
+}
+
+// Puts some pallets of one width in single file, off a wall by the widths of a few others.
+pub fn move_to_lane(floor: Floor, listed: [Pallet], edit slots: [Slot], edit rng: Rng) {
+  widths = slots.map(slot => breadth(listed[slot.pallet], slot.is_turned))
+  var inset_mm = 0
+  for _ in 0..rng.below(4) { inset_mm += widths[rng.below(slots.size)] }
+  packing = Packing.inset(min(inset_mm, floor.width_mm))
+  starts_right = rng.chance(0.5)
+
+  first = rng.below(slots.size)
+  for at in first..min(first + run_size(edit rng, slots.size), slots.size) {
+    if widths[at] != widths[first] { continue }
+    slots[at] = Slot { ..slots[at], starts_row: true, packing, starts_right }
+    if at + 1 < slots.size { slots[at + 1].starts_row = true }
   }
 }
 

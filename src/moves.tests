@@ -22,6 +22,7 @@ test "no change loses a pallet, or puts it out of turn or the wrong way round" (
   var slots = first_order(floor, listed, each(false, true)), rng = random.new(seed)
   for _ in 0..200 {
     change(floor, listed, edit slots, edit rng)
+    if rng.chance(0.2) { move_to_lane(floor, listed, edit slots, edit rng) }
     expect slots.map(slot => slot.pallet).sorted() == [0, 1, 2, 3, 4, 5]
     expect slots.map(slot => -listed[slot.pallet].stop).is_sorted()
     expect slots.all(slot => slot.pallet is not 1 | 2 or not slot.is_turned)

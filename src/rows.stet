@@ -9,8 +9,9 @@ import ./truck { Floor, Mm }
 
 // How a row uses the width that it doesn't fill.
 pub type Packing =
-  | even     // Its pallets go to both walls, or to the middle if there's only one.
-  | to_wall  // They all go to the wall that it starts from.
+  | even       // Its pallets go to both walls, or to the middle if there's only one.
+  | to_wall    // They all go to the wall that it starts from.
+  | inset(Mm)  // They all stand this far off that wall, or as far as there's room for.
 
 // One pallet's turn to be loaded.
 pub data Slot {
@@ -52,7 +53,7 @@ pub fn Layout.arrange(edit self, floor: Floor, listed: [Pallet], slots: [Slot]) 
     count = row.end - row.first
     row.reach_mm = @reach_mm()
 
-    var offset = 0
+    var offset = if lead.packing is :inset(mm) { min(Int(mm), row.spare_mm) } else { 0 }
     for at, slot in slots[row.first..row.end] {
       if lead.packing is :even {
         if count == 1 { offset += row.spare_mm / 2 }

@@ -22,6 +22,13 @@ test "a row can be packed to either wall" {
   expect corners([Slot { ..lead, starts_right: true }, plain]) == [(0, 1_500), (0, 500)]
 }
 
+test "a row can stand off either wall, but not past the other" {
+  lead = Slot { ..plain, packing: :inset(300) }
+  expect corners([lead, plain]) == [(0, 300), (0, 1_300)]
+  expect corners([Slot { ..lead, starts_right: true }]) == [(0, 1_200)]
+  expect corners([Slot { ..plain, packing: :inset(501) }, plain]) == [(0, 500), (0, 1_500)]
+}
+
 test "a gap moves a whole row, and those behind it" {
   expect corners([plain, Slot { ..plain, gap_mm: 300 }, plain, plain])
     == [(300, 0), (300, 1_500), (1_500, 0), (1_500, 1_500)]

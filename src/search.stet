@@ -1,5 +1,5 @@
 // Looks for a plan by simulated annealing. The seeds are fixed, so one load always gets one plan.
-import random
+import random { Rng }
 import ./axles { Group }
 import ./judge { Judge, Score }
 import ./moves
@@ -18,15 +18,17 @@ pub type NotFound = too_long(overhang_mm: Int) | axle(after_stop: Int, group: Gr
 const steps_per_round = 40_000
 const tidy_rounds = 6
 const rescue_rounds = 30
+const lane_rounds = 10
 const polish_rounds = 2
 
 data Attempt { slots: List<Slot>, score: Score }
 
 // How a round cools. A temperature is the cost, in braces, of a worse order that's often accepted.
-data Cooling { hot: F64, cold: F64, tidiness: F64 }
+data Cooling { hot: F64, cold: F64, tidiness: F64, makes_lanes: Bool = false }
 
 const tidy = Cooling { hot: 1.5, cold: 0.01, tidiness: 1.0 }
 const rescue = Cooling { hot: 2.0, cold: 0.05, tidiness: 0.02 }
+const lanes = Cooling { hot: 10.0, cold: 0.5, tidiness: 0.02, makes_lanes: true }
 const polish = Cooling { hot: 0.3, cold: 0.002, tidiness: 1.0 }
 
 // Fails with Impossible or NotFound.
@@ -72,6 +74,22 @@ fn best_attempt(truck: Truck, listed: [Pallet], effort: Effort) -> Attempt {
     if found.score.beats(best.score) { best = found }
   }
 
+  best = polished(edit judge, best, effort)
+  if best.score.is_legal() { return best }
+
+  // A row at a wall or in the middle can't make a lane between two others. Rows that stand anywhere
+  // can, but they're harder to load and brace, so they're the last resort.
+  for round in 0..lane_rounds * effort {
+    found = anneal(edit judge, starts[round % 2], lanes, round)
+    if found.score.beats(best.score) { best = found }
+    if best.score.is_legal() { break }
+  }
+
+  polished(edit judge, best, effort)
+}
+
+fn polished(edit judge: Judge, take start: Attempt, effort: Effort) -> Attempt {
+  var best = start
   for round in 0..polish_rounds * effort { best = anneal(edit judge, best.slots, polish, round) }
   best
 }
@@ -87,10 +105,8 @@ fn anneal(edit judge: Judge, start: [Slot], cooling: Cooling, seed: Int) -> Atte
   for _ in 0..steps_per_round {
     trial.clear()
     trial.extend(current.slots)
-    moves.change(judge.truck.floor, judge.listed, edit trial, edit rng)
-    if rng.chance(0.2) {
-      moves.change(judge.truck.floor, judge.listed, edit trial, edit rng)
-    }
+    vary(judge, cooling, edit trial, edit rng)
+    if rng.chance(0.2) { vary(judge, cooling, edit trial, edit rng) }
 
     score = judge.score(trial)
     if score.beats(best.score) { best = Attempt { slots: trial, score } }
@@ -105,6 +121,14 @@ fn anneal(edit judge: Judge, start: [Slot], cooling: Cooling, seed: Int) -> Atte
   }
 
   best
+}
+
+fn vary(judge: Judge, cooling: Cooling, edit slots: List<Slot>, edit rng: Rng) {
+  if cooling.makes_lanes and rng.chance(0.5) {
+    moves.move_to_lane(judge.truck.floor, judge.listed, edit slots, edit rng)
+  } else {
+    moves.change(judge.truck.floor, judge.listed, edit slots, edit rng)
+  }
 }
 
 // A hot search passes freely through illegal orders, and a cold one is driven out of them.

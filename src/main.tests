@@ -97,6 +97,14 @@ test "a search that gives up says how near it came, and exits with 3" with scena
   })
 }
 
+// A stands over the kingpin. The steer axle is over too, but only by 29 kg.
+test "a search that gives up doesn't pass a small excess off as how near it came" with scenarios {
+  with_examples(() => {
+    expect run_on("A,1800,2500,12500,2,no\nB,14200,2500,1,1,no\n").stderr
+      .contains("the best try left the drive axles 1,929 kg over the limit at departure.")
+  })
+}
+
 test "bad input names its file, and exits with 2" with scenarios {
   with_examples(() => {
     expect run_command("truck x") == refusal(2, "x: no such file or folder")

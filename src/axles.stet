@@ -109,6 +109,13 @@ pub spec fn can_carry(truck: Truck, hole_mm: Int, kg: Int, moment: Int) -> Bool 
 pub fn Weights.excess_kg(self, truck: Truck, group: Group) -> Int {
   claim (result > 0) == (@on(group) > group.axle(truck).max_kg * @per_kg)
   claim (result < 0) == (@on(group) < group.axle(truck).min_kg * @per_kg)
+  claim if result > 0 {
+    (result - 1) * @per_kg < @on(group) - group.axle(truck).max_kg * @per_kg <= result * @per_kg
+  }
+
+  claim if result < 0 {
+    result * @per_kg <= @on(group) - group.axle(truck).min_kg * @per_kg < (result + 1) * @per_kg
+  }
 
   axle = group.axle(truck)
   above = @on(group) - axle.max_kg * @per_kg

@@ -136,7 +136,22 @@ fn energy(score: Score, cooling: Cooling, temperature: F64) -> F64 {
   cooling.tidiness * score.flaws + 0.01 * score.distance() / temperature.sqrt()
 }
 
+spec fn excess_on(truck: Truck, hole_mm: Mm, load: [Placed], after_stop: Int, group: Group) -> Int {
+  axles.weigh(truck, hole_mm, plan.freight_aboard(load, after_stop)).excess_kg(truck, group)
+}
+
 fn first_bad_axle(truck: Truck, listed: [Pallet], hole_mm: Mm, load: [Placed]) -> NotFound {
+  require hole_mm > truck.kingpin_mm
+
+  // What's named is so, and no group on any leg is further outside its limits.
+  claim result is :axle(after_stop, group, excess_kg)
+    and excess_kg == excess_on(truck, hole_mm, load, after_stop, group)
+    and every other_stop in pallets.leg_starts(listed) {
+      every other: Group {
+        excess_on(truck, hole_mm, load, other_stop, other).abs() <= excess_kg.abs()
+      }
+    }
+
   for after_stop in pallets.leg_starts(listed) {
     weights = axles.weigh(truck, hole_mm, plan.freight_aboard(load, after_stop))
     if weights.first_outside(truck) is some(group) {

@@ -1,8 +1,8 @@
 import ./page
 import ./planted
 import ./report
-import ./samples { pallet, round_truck }
-import ./truck { Floor }
+import ./samples { pallet, round_truck, scattered }
+import ./truck { Axle, Floor }
 
 fn on_floor(length_mm: Int, width_mm: Int) -> Truck {
   Truck { ..round_truck(), floor: Floor { length_mm, width_mm } }
@@ -10,12 +10,16 @@ fn on_floor(length_mm: Int, width_mm: Int) -> Truck {
 
 fn turned_count(plan: Plan) -> Int { plan.load.count(placed => placed.is_turned) }
 
-// Checks a plan's weights against a second working of the statics, in floating point.
+// Weighs one leg by a second working of the statics, in floating point.
+fn scale_reading(plan: Plan, after_stop: Int) -> [F64; 3] {
+  aboard = plan.load.filter(placed => placed.pallet.stop > after_stop)
+  freight = aboard.map(p => (Int(p.pallet.weight_kg), F64(p.front + p.rear()) / 2.0))
+  planted.scale_reading(plan.truck, plan.hole_mm, freight)
+}
+
 fn expect_true_weights(plan: Plan) {
   for leg in plan.legs {
-    aboard = plan.load.filter(placed => placed.pallet.stop > leg.after_stop)
-    freight = aboard.map(p => (Int(p.pallet.weight_kg), F64(p.front + p.rear()) / 2.0))
-    reading = planted.scale_reading(plan.truck, plan.hole_mm, freight)
+    reading = scale_reading(plan, leg.after_stop)
     for at, group in Group.all { expect (reading[at] - F64(leg.shown.on(group))).abs() < 1.0 }
   }
 }
@@ -67,6 +71,38 @@ test "a search that gives up says which axle was over, and when" {
   heavy = Pallet { ..pallet(stop: 2, weight_kg: 12_000), width_mm: 2_500, can_turn: false }
   long = Pallet { ..heavy, stop: 1, weight_kg: 1, length_mm: 12_800 }
   expect find_plan(round_truck(), [heavy, long]) fails :axle(0, :steer | :drive, _)
+}
+
+// The limits are drawn below and above what a known load weighs, so several are missed at once.
+test "the miss that's reported is true, and is the largest of any group on any leg" (seed: u32) {
+  known = scattered(seed)
+  var rng = random.new(seed), truck = known.truck
+  [steer, drive, trailer] = Group.all.map(group => {
+    limit = max(known.legs[0].shown.on(group) + rng.between(-400, 200), 0)
+    Axle { ..group.axle(truck), min_kg: max(limit - rng.below(1_500), 0), max_kg: limit }
+  }) else panic("there are three groups")
+
+  truck = Truck { ..truck, steer, drive, trailer }
+
+  var misses = Map<(Int, Group), F64>()
+  for leg in known.legs {
+    for at, group in Group.all {
+      kg = scale_reading(known, leg.after_stop)[at]
+      axle = group.axle(truck)
+      misses[(leg.after_stop, group)] = kg - kg.clamp(F64(axle.min_kg), F64(axle.max_kg))
+    }
+  }
+
+  if misses.all((_, kg) => kg.abs() < 1.0) { return }
+  listed = known.load.map(placed => placed.pallet)
+  :axle(after_stop, group, excess_kg) = first_bad_axle(
+    truck, listed, known.hole_mm, known.load,
+  ) else {
+    panic("an axle is named")
+  }
+
+  expect (misses[(after_stop, group)] - F64(excess_kg)).abs() <= 1.0
+  expect misses.all((_, kg) => kg.abs() < F64(excess_kg.abs() + 1))
 }
 
 test "where it's free to choose, rows go to both walls and a gap is a round number" {

@@ -36,6 +36,8 @@
   listed on the leg where it first appears, and the diagram shows those at departure.
 - Each gap is judged alone, so several narrow ones in a line aren't added up.
 - A pallet holds its neighbor in place only if they meet along a fifth of the shorter one's side.
+- A search that gives up names one fault of its best try: how far it stuck out of the door, or if it
+  fit, the group and the leg that were furthest outside a limit.
 - Holes are numbered in the order that the truck's file lists them.
 - An unknown column or JSON name is refused, so that a misspelled limit isn't ignored. So is a list
   with no pallets.

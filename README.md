@@ -98,7 +98,8 @@ The proofs are about runs that finish. They don't rule out a crash.
   known plan, in rows or in lanes, with 5 kg and no floor to spare. It may miss one, most often where
   long freight has to fill the floor in lanes, and it doesn't promise the fewest braces. It's proved
   to run at least 8 rounds for each unit of `--effort`, but not that they help.
-- How near a search that gave up says that it came.
+- How near a search that gave up says that it came. Only one step is proved: the axle that's picked
+  from a try is the one that's furthest outside its limits on any leg, by that many kilograms.
 
 ## The code
 `search` proposes loading orders, which `moves` varies, `rows` lays out, and `judge` scores against

@@ -12,7 +12,7 @@ import ./windows { Impossible }
 
 pub type Effort = Int where 1 <= it <= 1_000
 
-// The search gave up, though a plan may exist. This is what was wrong with its best try.
+// The search gave up, though a plan may exist. This is the worst fault of its best try.
 pub type NotFound = too_long(overhang_mm: Int) | axle(after_stop: Int, group: Group, excess_kg: Int)
 
 const steps_per_round = 40_000
@@ -56,7 +56,7 @@ pub fn find_plan(truck: Truck, listed: [Pallet], effort: Effort = 1) -> Plan {
   hole_mm = best.score.hole_mm
   load = rows.place(truck.floor, listed, best.slots)
   if best.score.overhang_mm > 0 { fail NotFound.too_long(best.score.overhang_mm) }
-  if not best.score.is_legal() { fail first_bad_axle(truck, listed, hole_mm, load) }
+  if not best.score.is_legal() { fail worst_axle(truck, listed, hole_mm, load) }
 
   Plan.of(truck, listed, hole_mm, load) else panic("an order that scores as legal breaks a rule")
 }
@@ -140,7 +140,7 @@ spec fn excess_on(truck: Truck, hole_mm: Mm, load: [Placed], after_stop: Int, gr
   axles.weigh(truck, hole_mm, plan.freight_aboard(load, after_stop)).excess_kg(truck, group)
 }
 
-fn first_bad_axle(truck: Truck, listed: [Pallet], hole_mm: Mm, load: [Placed]) -> NotFound {
+fn worst_axle(truck: Truck, listed: [Pallet], hole_mm: Mm, load: [Placed]) -> NotFound {
   require hole_mm > truck.kingpin_mm
 
   // What's named is so, and no group on any leg is further outside its limits.
@@ -152,12 +152,28 @@ fn first_bad_axle(truck: Truck, listed: [Pallet], hole_mm: Mm, load: [Placed]) -
       }
     }
 
-  for after_stop in pallets.leg_starts(listed) {
+  var worst_stop = 0, worst_group = Group.steer, worst_kg = 0
+  legs = pallets.leg_starts(listed)
+  for done, after_stop in legs {
+    invariant worst_kg == 0 or worst_kg == excess_on(truck, hole_mm, load, worst_stop, worst_group)
+    invariant every at in 0..done {
+      every other: Group {
+        excess_on(truck, hole_mm, load, legs[at], other).abs() <= worst_kg.abs()
+      }
+    }
+
     weights = axles.weigh(truck, hole_mm, plan.freight_aboard(load, after_stop))
-    if weights.first_outside(truck) is some(group) {
-      return :axle(after_stop, group, weights.excess_kg(truck, group))
+    for group in Group.all {
+      kg = weights.excess_kg(truck, group)
+      if kg.abs() > worst_kg.abs() {
+        (worst_stop, worst_group, worst_kg) = (after_stop, group, kg)
+      }
     }
   }
 
-  panic("an order that misses a window has every axle within its limits")
+  if worst_kg == 0 {
+    panic("an order that misses a window has every axle within its limits")
+  }
+
+  :axle(worst_stop, worst_group, worst_kg)
 }

@@ -95,9 +95,7 @@ test "the miss that's reported is true, and is the largest of any group on any l
 
   if misses.all((_, kg) => kg.abs() < 1.0) { return }
   listed = known.load.map(placed => placed.pallet)
-  :axle(after_stop, group, excess_kg) = first_bad_axle(
-    truck, listed, known.hole_mm, known.load,
-  ) else {
+  :axle(after_stop, group, excess_kg) = worst_axle(truck, listed, known.hole_mm, known.load) else {
     panic("an axle is named")
   }
 

@@ -17,6 +17,11 @@ test "a spreadsheet's list is read, in any order of columns and without can_turn
     == [Pallet { id: "Å 1", length_mm: 1200, width_mm: 800, weight_kg: 500, stop: 3 }]
 }
 
+test "a line of spaces is skipped, and so is a spreadsheet's empty first row" {
+  line = "A,1200,800,500,2,\n"
+  expect parse(each("{header}{line} \n", ",,,,,\n{header}{line}")) == parse(header + line)
+}
+
 test "a bad line is refused, with its number" () {
   bad = each(
     "B,0,800,500,1,",

@@ -1,3 +1,5 @@
+import arrays
+
 const header = "id,length_mm,width_mm,weight_kg,stop,can_turn\n"
 
 fn refusal(text: Str) -> Text {
@@ -20,6 +22,35 @@ test "a spreadsheet's list is read, in any order of columns and without can_turn
 test "a line of spaces is skipped, and so is a spreadsheet's empty first row" {
   line = "A,1200,800,500,2,\n"
   expect parse(each("{header}{line} \n", ",,,,,\n{header}{line}")) == parse(header + line)
+}
+
+type Filler = space | tab | separator
+
+test "blank lines change neither the pallets nor the line that a refusal names" (
+  blanks: [List<List<Filler>>; 4],
+) {
+  separator = each(",", ";", "\t", "|")
+  ending = each("\n", "\r\n")
+  [top, above_a, above_b, bottom] = arrays.map(blanks, lines => {
+    lines
+      .map(
+        line => line
+            .map(filler => match filler {
+              :space => " "
+              :tab => "\t"
+              :separator => separator
+            })
+            .join("")
+          + "\n"
+      )
+      .join("")
+  })
+
+  (a, b) = ("A,1200,800,500,2,\n", "B,1000,900,40,1,no\n")
+  list = "{each("", "\u{feff}")}{top}{header}{above_a}{a}{above_b}{b}{bottom}"
+  expect parse(list.replace(",", separator).replace("\n", ending)) == parse(header + a + b)
+  expect refusal((list + a).replace(",", separator).replace("\n", ending))
+    == "line {list.count("\n") + 1}: A is listed twice"
 }
 
 test "a bad line is refused, with its number" () {

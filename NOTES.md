@@ -42,4 +42,4 @@
 - An unknown column or JSON name is refused, so that a misspelled limit isn't ignored. So is a list
   with no pallets.
 - The CSV's columns may be in any order and any case, and be separated by commas, semicolons, tabs
-  or bars. Blank lines are skipped.
+  or bars. A line that has only spaces and separators is skipped, even above the header.

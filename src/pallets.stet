@@ -59,8 +59,17 @@ BadList is Shown {
   fn text(self) -> Text { @message }
 }
 
+const filler = ascii_set(" \t,;|")
+
+// The CSV reader only skips a line with nothing on it. The lines stay, to keep their numbers.
+fn with_blank_lines_emptied(source: Str) -> Text {
+  lines = source.trim_prefix("\u{feff}").lines()
+  lines.map(line => if line.trim_chars(filler).is_empty() { "" } else { line }).join("\n")
+}
+
 // Reads a pallet list, which has a header and then a line for each pallet.
-pub fn parse(text: Str) -> List<Pallet> {
+pub fn parse(source: Str) -> List<Pallet> {
+  text = with_blank_lines_emptied(source)
   var reader = csv.named_reader(text, csv.guess_separator(text))
   reader.rename_columns(name => name.trim().lower_ascii())
 

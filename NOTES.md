@@ -10,7 +10,19 @@
 - **Which gaps need braces?** The spec gives no size. Here it's any gap over 100 mm, unless the
   truck's file gives another.
 - **Is there a limit on weight to one side?** The spec gives none. The search prefers an even load,
-  and the plan says how far off center each leg is, but no plan is refused for it.
+  and the plan says how far off center each leg is, but no plan is refused for it. Two 10,000 kg
+  crates that stand abreast for different stops leave one 650 mm off center.
+- **Should narrow gaps in a line be added up?** Here each gap is judged alone. So three pallets
+  abreast with 100 mm between them get no brace, though one can go 200 mm by pushing its neighbor.
+- **Can any pallet hold any other?** Here it can, whatever they weigh, if they meet along a fifth of
+  the shorter one's side. So a 20 kg carton, with a brace behind it, counts as holding 3,000 kg.
+- **Should the page say when a brace has to come out and go back?** Here it only says what to add. A
+  brace between two pallets that stay may lie across the path of one that leaves.
+- **May freight behind the rear axles lift the tractor?** Here it may, down to each group's `min_kg`,
+  which is 0 unless it's given. With none, a plan may leave 1,800 kg on drive axles that carry
+  5,600 kg empty. The alternative is to require `min_kg` for the steer and drive axles.
+- **Should a hole beyond the end of the floor be refused?** Here it's accepted, so a mistyped one may
+  be chosen.
 
 ## Rules that must always hold
 1. Every pallet that I listed is in the plan once, wholly on the floor, and overlaps no other.
@@ -34,8 +46,6 @@
   others, only if no plan is found without that.
 - The space behind the last pallets counts as a gap, and so does what a delivery opens up. Each gap is
   listed on the leg where it first appears, and the diagram shows those at departure.
-- Each gap is judged alone, so several narrow ones in a line aren't added up.
-- A pallet holds its neighbor in place only if they meet along a fifth of the shorter one's side.
 - A search that gives up names one fault of its best try: how far it stuck out of the door, or if it
   fit, the group and the leg that were furthest outside a limit.
 - Holes are numbered in the order that the truck's file lists them.

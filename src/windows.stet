@@ -177,8 +177,10 @@ fn window(truck: Truck, hole_mm: Mm, kg: Int) -> Window {
   past = first_where(-far, far + 1, moment => is_tail_heavy(truck, hole_mm, Freight { kg, moment }))
   prove -far <= least <= far + 1 and -far <= past <= far + 1
 
-  // An axle is past a limit just outside each end, and further out it's no better.
+  // An axle is past a limit just ahead of the window, and further forward it's no better.
   prove least == -far or axles.needs_freight_back(truck, hole_mm, kg, least - 1)
+
+  // The same goes for just behind it.
   prove past > far or axles.needs_freight_forward(truck, hole_mm, kg, past)
   prove every moment in -far..=far {
     if axles.can_carry(truck, hole_mm, kg, moment) { least <= moment < past }

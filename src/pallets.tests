@@ -1,5 +1,3 @@
-import arrays
-
 const header = "id,length_mm,width_mm,weight_kg,stop,can_turn\n"
 
 fn refusal(text: Str) -> Text {
@@ -31,7 +29,7 @@ test "blank lines change neither the pallets nor the line that a refusal names" 
 ) {
   separator = each(",", ";", "\t", "|")
   ending = each("\n", "\r\n")
-  [top, above_a, above_b, bottom] = arrays.map(blanks, lines => {
+  [top, above_a, above_b, bottom] = blanks.map(lines => {
     lines
       .map(
         line => line
@@ -44,7 +42,7 @@ test "blank lines change neither the pallets nor the line that a refusal names" 
           + "\n"
       )
       .join("")
-  })
+  }) else panic("there are four places")
 
   (a, b) = ("A,1200,800,500,2,\n", "B,1000,900,40,1,no\n")
   list = "{each("", "\u{feff}")}{top}{header}{above_a}{a}{above_b}{b}{bottom}"

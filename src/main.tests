@@ -49,6 +49,101 @@ test "the page that's printed is true of the files that were given" with scenari
   })
 }
 
+// Returns the list of braces without its title, once the whole page has been checked.
+fn braces_for(lines: Str) -> Text {
+  printed = run_on(lines).stdout
+  page.expect_true(printed, truck.parse(example_truck), pallets.parse(header + lines))
+  (_, some(braces)) = printed.cut_text("BRACES (gaps over 100 mm)\n") else panic("it has braces")
+  braces.trim_end()
+}
+
+// #3 has 100 mm to #2, which has 100 mm to the right wall.
+test "a pallet can't go too far by pushing its neighbor" with scenarios {
+  with_examples(() => {
+    list = "A,1200,1000,3100,2,\nB,1200,800,1300,2,\nC,1100,1100,600,1,\n"
+    expect braces_for(list) == """
+      At departure:
+        15,000 mm  lengthwise  between #2 and the door
+        14,100 mm  lengthwise  between #3 and the door
+           100 mm  sideways    between #3 and #2 (narrow gaps add up)
+      After stop 1, add:
+        15,200 mm  lengthwise  between #1 and the door
+      """
+  })
+}
+
+test "a narrow gap that's braced at departure is shaded" with scenarios {
+  with_examples(() => {
+    printed = run_on("A,1200,1000,3100,2,\nB,1200,800,1300,2,\nC,1100,1100,600,1,\n").stdout
+    expect printed.lines()[13..19].join("\n") == """
+            0 +-----------------------+-----------------------+-+
+              |       #1 stop 2       |                       | |
+          800 +---------------------+-+       #2 stop 2       | | <- kingpin
+              |      #3 stop 1      |:|                       | |
+              |                     |:+-----------------------+ |
+              +---------------------+ ::::::::::::::::::::::::: |
+      """
+  })
+}
+
+// #2 has 60 mm to #3, which has 100 mm to the right wall.
+test "the widest of the narrow gaps gets the brace" with scenarios {
+  with_examples(() => {
+    list = "A,1200,800,2750,2,\nB,1140,1140,1150,2,no\nC,1200,1000,1150,2,\nD,1140,1140,2050,3,no\n"
+    expect braces_for(list) == """
+      At departure:
+        14,060 mm  lengthwise  between #3 and the door
+        12,720 mm  lengthwise  between #4 and the door
+           680 mm  sideways    between the left wall and #1
+           680 mm  sideways    between #1 and the right wall
+         1,300 mm  sideways    between #4 and the right wall
+           100 mm  sideways    between #3 and the right wall (narrow gaps add up)
+      After stop 2, add:
+        14,860 mm  lengthwise  between #1 and the door
+      """
+  })
+}
+
+// Until stop 1, #3 is braced against #4.
+test "narrow gaps may first add up after a delivery" with scenarios {
+  with_examples(() => {
+    list = "A,1200,1000,1500,1,\nB,1200,800,700,1,\nC,1100,1100,1150,2,no\n"
+      + "D,1200,800,1200,3,\nE,1140,1140,2450,1,\nF,1220,1020,2550,3,\n"
+    expect braces_for(list) == """
+      At departure:
+        12,980 mm  lengthwise  between #5 and the door
+        12,960 mm  lengthwise  between #6 and the door
+           200 mm  sideways    between #3 and #4
+           360 mm  sideways    between #6 and #5
+      After stop 1, add:
+        14,980 mm  lengthwise  between #2 and the door
+        14,100 mm  lengthwise  between #3 and the door
+           100 mm  sideways    between #3 and #2 (narrow gaps add up)
+      After stop 2, add:
+        15,200 mm  lengthwise  between #1 and the door
+      """
+  })
+}
+
+// The front row has two gaps of 50 mm.
+test "narrow gaps that add up to just the limit need no brace" with scenarios {
+  with_examples(() => {
+    list = "A,1200,800,2950,3,no\nB,1200,800,2000,2,\nC,2110,1220,1100,1,\nD,1200,800,2750,2,no\n"
+    expect braces_for(list) == """
+      At departure:
+        14,800 mm  lengthwise  between #3 and the door
+        12,690 mm  lengthwise  between #4 and the door
+         1,280 mm  sideways    between #4 and the right wall
+      After stop 1, add:
+        14,800 mm  lengthwise  between #1 and the door
+        14,800 mm  lengthwise  between #2 and the door
+      After stop 2, add:
+           850 mm  sideways    between the left wall and #2
+           850 mm  sideways    between #2 and the right wall
+      """
+  })
+}
+
 // A longer search finds a better plan for this list. If a change to the search makes the two plans
 // alike, find another list.
 test "--effort sets how long the search runs, and is 1 unless it's given" with scenarios {

@@ -156,15 +156,18 @@ fn expect_center(center: Str, truck: Truck, aboard: [Row]) {
   expect (moment / F64(aboard.sum(row => row.kg)) - shown_from_left).abs() < 1.0
 }
 
-// A line of the list of braces. Its ends are positions in the loading order, or none for a wall.
-data Brace { after_stop: Int, is_lengthwise: Bool, before: Int?, after: Int?, mm: Int }
+// A brace's ends are positions in the loading order, or none for a wall.
+data Brace { is_lengthwise: Bool, before: Int?, after: Int?, mm: Int }
+
+// The lines under one leg's heading.
+data Listing { wide: List<Brace>, narrow: List<Brace> }
 
 fn read_end(name: Str, wall: Str) -> Int? {
   if name == wall { return none }
   number(name.strip_prefix("#") else panic("a brace meets a pallet or its own wall")) - 1
 }
 
-fn read_brace(line: Str, after_stop: Int) -> Brace {
+fn read_brace(line: Str) -> Brace {
   [size, direction, ends] = cells(line) else panic("a brace has three cells")
   [before, after] = ends.trim_prefix("between ").split_text(" and ").list() else {
     panic("a brace has two ends")
@@ -173,7 +176,6 @@ fn read_brace(line: Str, after_stop: Int) -> Brace {
   expect direction is "lengthwise" | "sideways"
   is_lengthwise = direction == "lengthwise"
   Brace {
-    after_stop,
     is_lengthwise,
     before: read_end(before, if is_lengthwise { "the front wall" } else { "the left wall" }),
     after: read_end(after, if is_lengthwise { "the door" } else { "the right wall" }),
@@ -181,9 +183,20 @@ fn read_brace(line: Str, after_stop: Int) -> Brace {
   }
 }
 
+fn read_listing(lines: [Str]) -> Listing {
+  narrow_note = " (narrow gaps add up)"
+  wide = lines.filter(line => not line.ends_with(")"))
+  narrow = lines.filter(line => line.ends_with(narrow_note))
+  expect lines == wide + narrow
+  Listing {
+    wide: wide.map(line => read_brace(line)),
+    narrow: narrow.map(line => read_brace(line.trim_suffix(narrow_note))),
+  }
+}
+
 // Every leg that has freight aboard has a heading, which says "none" if no line follows it.
-fn read_braces(lines: [Str], legs: [Int]) -> List<Brace> {
-  var braces = List<Brace>(), next = 0
+fn read_braces(lines: [Str], legs: [Int]) -> List<Listing> {
+  var listings = List<Listing>(), next = 0
   for after_stop in legs {
     heading = lines[next]
     count = lines[next + 1..].find_where(line => not line.starts_with(" ")) else {
@@ -193,12 +206,12 @@ fn read_braces(lines: [Str], legs: [Int]) -> List<Brace> {
     expect heading.trim_suffix(" none")
       == if after_stop == 0 { "At departure:" } else { "After stop {after_stop}, add:" }
     expect heading.ends_with(" none") == (count == 0)
-    braces += lines[next + 1..next + 1 + count].map(line => read_brace(line, after_stop))
+    listings.push(read_listing(lines[next + 1..next + 1 + count]))
     next += 1 + count
   }
 
   expect next == lines.size
-  braces
+  listings
 }
 
 // Returns where a pallet starts and ends in one direction.
@@ -229,46 +242,122 @@ fn possible_braces(
 
   stoppers.map(((stopper, mm)) => {
     (before, after) = if is_onward { (some(moving), stopper) } else { (stopper, some(moving)) }
-    Brace { after_stop, is_lengthwise, before, after, mm }
+    Brace { is_lengthwise, before, after, mm }
   })
 }
 
-fn Brace.is_same_gap(self, other: Brace) -> Bool {
-  Brace { ..other, after_stop: @after_stop } == self
+// What could stop the pallets as they slide one way, on one leg.
+data Sliding {
+  is_onward: Bool,
+  possible: List<List<Brace>>,  // For each pallet. One that has left has none.
 }
 
-fn expect_braces(text: Str, truck: Truck, rows: [Row], legs: [Int]) {
-  lines = text.lines()
-  expect numbers_in(lines[0]) == [truck.max_gap_mm]
-  printed = read_braces(lines[1..], legs)
-
-  var needed = List<Brace>()
-  for after_stop in legs {
-    for moving, row in rows {
+fn four_ways(truck: Truck, rows: [Row], after_stop: Int) -> List<Sliding> {
+  [(true, true), (true, false), (false, true), (false, false)].map(((is_lengthwise, is_onward)) => {
+    var possible = List.filled(rows.size, List<Brace>())
+    for at, row in rows {
       if row.stop <= after_stop { continue }
-      for (is_lengthwise, is_onward) in [
-        (true, true),
-        (true, false),
-        (false, true),
-        (false, false),
-      ] {
-        possible = possible_braces(truck, rows, after_stop, moving, is_lengthwise, is_onward)
-        room = possible.map(brace => brace.mm).min() else panic("there's always a wall")
-        if room <= truck.max_gap_mm { continue }
+      possible[at] = possible_braces(truck, rows, after_stop, at, is_lengthwise, is_onward)
+    }
 
-        // One of the shortest has been put in by now.
-        shortest = possible.filter(brace => brace.mm == room)
-        expect printed.any(brace => {
-          brace.after_stop <= after_stop and shortest.any(each => each.is_same_gap(brace))
-        })
+    Sliding { is_onward, possible }
+  })
+}
 
-        needed += shortest
-      }
+fn Sliding.pushed(self, gap: Brace) -> Int? {
+  if @is_onward { gap.after } else { gap.before }
+}
+
+// Returns how far a pallet can go before it closes this gap, if the others have gone this far.
+fn Sliding.reach(self, gap: Brace, fitted: [Brace], gone: [Int]) -> Int {
+  (if fitted.has(gap) { 0 } else { gap.mm }) + (@pushed(gap).map(at => gone[at]) else 0)
+}
+
+// Slides each pallet as far as it will go, over and over until none moves. Returns how far each
+// went.
+fn Sliding.travel(self, fitted: [Brace]) -> List<Int> {
+  var gone = List.filled(@possible.size, 0)
+  loop {
+    earlier = copy gone
+    for at, gaps in @possible {
+      gone[at] = gaps.map(gap => @reach(gap, fitted, gone)).min() else 0
+    }
+
+    if gone == earlier { return gone }
+  }
+}
+
+// Returns each line of gaps that ends up tight, from a pallet to the wall.
+fn Sliding.tight_lines(self, at: Int, fitted: [Brace], gone: [Int]) -> List<List<Brace>> {
+  var lines = List<List<Brace>>()
+  for gap in @possible[at] {
+    if @reach(gap, fitted, gone) != gone[at] { continue }
+    if @pushed(gap) is some(next) {
+      for rest in @tight_lines(next, fitted, gone) { lines.push([gap] + rest) }
+    } else {
+      lines.push([gap])
     }
   }
 
-  for brace in printed {
-    expect needed.has(brace)
-    expect printed.count(each => each.is_same_gap(brace)) == 1
+  lines
+}
+
+// Returns every gap that the rule for narrow gaps could pick next, whichever line it begins with.
+fn Sliding.next_choices(self, fitted: [Brace], max_gap_mm: Int) -> List<Brace> {
+  gone = @travel(fitted)
+  var choices = List<Brace>()
+  for at, mm in gone {
+    if mm <= max_gap_mm { continue }
+    for line in @tight_lines(at, fitted, gone) {
+      from_near_wall = if @is_onward { line } else { line.reversed() }
+      open = from_near_wall.filter(gap => not fitted.has(gap))
+      choices.push(open.sorted_by(gap => -gap.mm)[0])
+    }
+  }
+
+  choices
+}
+
+// Each pallet with too much room has a brace to one of the nearest things, and no other is listed.
+fn expect_wide_gaps(listed: [Brace], ways: [Sliding], fitted: [Brace], max_gap_mm: Int) {
+  var needed = List<Brace>()
+  for way in ways {
+    for possible in way.possible {
+      room = possible.map(brace => brace.mm).min() else continue
+      if room <= max_gap_mm { continue }
+
+      shortest = possible.filter(brace => brace.mm == room)
+      expect shortest.any(brace => fitted.has(brace))
+      needed += shortest
+    }
+  }
+
+  for brace in listed { expect needed.has(brace) }
+}
+
+fn Brace.has_both_ends(self, rows: [Row], after_stop: Int) -> Bool {
+  [@before, @after].all(end => end.map(at => rows[at].stop > after_stop) else true)
+}
+
+// Follows the page from leg to leg as a crew would, and keeps track of the braces that are in.
+fn expect_braces(text: Str, truck: Truck, rows: [Row], legs: [Int]) {
+  lines = text.lines()
+  expect numbers_in(lines[0]) == [truck.max_gap_mm]
+
+  var fitted = List<Brace>()
+  for leg, listing in read_braces(lines[1..], legs) {
+    after_stop = legs[leg]
+    ways = four_ways(truck, rows, after_stop)
+    fitted.retain(brace => brace.has_both_ends(rows, after_stop))
+
+    fitted += listing.wide
+    expect_wide_gaps(listing.wide, ways, fitted, truck.max_gap_mm)
+    for brace in listing.narrow {
+      expect ways.any(way => way.next_choices(fitted, truck.max_gap_mm).has(brace))
+      fitted.push(brace)
+    }
+
+    for brace in fitted { expect fitted.count(each => each == brace) == 1 }
+    for way in ways { expect way.travel(fitted).all(mm => mm <= truck.max_gap_mm) }
   }
 }

@@ -1,5 +1,5 @@
 import ./page
-import ./samples { at, round_truck, scattered }
+import ./samples { at, crowded, round_truck, scattered }
 
 fn three_pallets() -> Plan {
   load = [at(400, 0, stop: 2), at(400, 1_500, stop: 1), at(1_600, 0, stop: 1, weight_kg: 500)]
@@ -63,6 +63,11 @@ test "the page of any plan keeps the rules, and its hole and positions give its 
   seed: u32,
 ) {
   plan = scattered(seed)
+  page.expect_true(of_plan(plan), plan.truck, plan.load.map(placed => placed.pallet))
+}
+
+test "a crew that follows the page of a crowded plan leaves nothing loose" (seed: u32) {
+  plan = crowded(seed)
   page.expect_true(of_plan(plan), plan.truck, plan.load.map(placed => placed.pallet))
 }
 

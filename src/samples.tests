@@ -67,3 +67,35 @@ pub fn scattered(seed: Int) -> Plan {
   hole_mm = truck.slider.holes_mm[rng.below(4)]
   Plan.of(truck, load.map(placed => placed.pallet), hole_mm, load) else panic("it's legal")
 }
+
+// Returns a legal plan whose pallets stand close together, in uneven rows on a small floor, so that
+// narrow gaps line up in both directions. Half of the plans are on a grid, so that gaps tie.
+pub fn crowded(seed: Int) -> Plan {
+  var rng = random.new(seed)
+  grid = if rng.chance(0.5) { 50 } else { 1 }
+  floor = Floor { length_mm: grid * rng.between(800 / grid, 2_000 / grid), width_mm: 1_500 }
+  truck = Truck { ..round_truck(), floor, max_gap_mm: 50 * rng.below(4) }
+
+  var load = List<Placed>(), next_left = 0
+  for number in 0..30 {
+    length_mm = grid * rng.between(50 / grid, 600 / grid)
+    width_mm = grid * rng.between(50 / grid, 600 / grid)
+    if next_left + width_mm > floor.width_mm { next_left = 0 }
+    left = next_left + grid * rng.between(0, 100 / grid)
+    next_left = left + width_mm
+
+    ahead = load.filter(other => other.left < next_left and left < other.right())
+    latest_stop = ahead.map(other => Int(other.pallet.stop)).min() else 4
+    stop = max(latest_stop - rng.below(2), 1)
+    placed = Placed {
+      pallet: Pallet { id: "P {number}", length_mm, width_mm, weight_kg: 10, stop },
+      front: (ahead.map(other => other.rear()).max() else 0) + grid * rng.between(0, 100 / grid),
+      left,
+      is_turned: false,
+    }
+
+    if stowage.follows_rules(floor, load + [placed]) { load.push(placed) }
+  }
+
+  Plan.of(truck, load.map(placed => placed.pallet), 11_000, load) else panic("it's legal")
+}

@@ -12,8 +12,6 @@
 - **Is there a limit on weight to one side?** The spec gives none. The search prefers an even load,
   and the plan says how far off center each leg is, but no plan is refused for it. Two 10,000 kg
   crates that stand abreast for different stops leave one 650 mm off center.
-- **Should narrow gaps in a line be added up?** Here each gap is judged alone. So three pallets
-  abreast with 100 mm between them get no brace, though one can go 200 mm by pushing its neighbor.
 - **Can any pallet hold any other?** Here it can, whatever they weigh, if they meet along a fifth of
   the shorter one's side. So a 20 kg carton, with a brace behind it, counts as holding 3,000 kg.
 - **Should the page say when a brace has to come out and go back?** Here it only says what to add. A
@@ -34,6 +32,9 @@
 6. No gap that a pallet could slide too far into is left off the list of braces.
 7. I'm told that a load is impossible only if it is.
 8. If I set the hole and load the pallets as the page says, I get the weights that it shows.
+9. If I fit the braces as the page says, then on no leg can a pallet move more than `max_gap_mm`,
+   even by pushing others.
+10. A narrow gap is braced only in a line whose gaps add up to too much.
 
 ## Other rules that a user would notice
 - Pallets aren't stacked, and may touch each other and the walls. Add any clearance to their sizes.
@@ -46,6 +47,14 @@
   others, only if no plan is found without that.
 - The space behind the last pallets counts as a gap, and so does what a delivery opens up. Each gap is
   listed on the leg where it first appears, and the diagram shows those at departure.
+- A pallet that slides pushes each one that would hold it, until any line of them is tight against a
+  wall or the door. A braced gap counts as closed while both its ends are aboard. While a pallet can
+  go more than `max_gap_mm`, the widest open gap in the line that stops it is braced, and of equals
+  the one nearest the front wall or the left wall.
+- Lines are taken forward, back, left and then right, beginning with the pallets nearest the wall
+  that they'd be thrown at. That needn't give the fewest braces.
+- A gap that's marked "narrow gaps add up" can be over `max_gap_mm`, if each of its pallets has
+  something nearer. It isn't listed again when that leaves, since its brace is in.
 - A search that gives up names one fault of its best try: how far it stuck out of the door, or if it
   fit, the group and the leg that were furthest outside a limit.
 - Holes are numbered in the order that the truck's file lists them.

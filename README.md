@@ -57,7 +57,7 @@ measured back from the inside of the trailer's front wall, to the middle of a gr
 | `slider` | `holes_mm` lists the positions that the rear axles may take, so leave out any that the route's laws forbid. `weight_kg` is what slides with them. `weighed_at_mm` is where they were when the empty truck was weighed. |
 | `steer`, `drive`, `trailer` | For each group of axles, `empty_kg` from one weighing of the coupled, empty truck with its fuel and driver, `max_kg`, and optionally `min_kg`. |
 | `max_total_kg` | The whole vehicle's limit. |
-| `max_gap_mm` | Optional. A wider gap needs a brace. The default is 100. |
+| `max_gap_mm` | Optional. How far a pallet may move, even by pushing others, without a brace. The default is 100. |
 
 ## How sure it is
 **Checked on every run, by a check that's proved to pass only a plan in which:**
@@ -77,8 +77,8 @@ measured back from the inside of the trailer's front wall, to the middle of a gr
 - **The braces.** If, on any leg, a pallet could slide straight ahead, back or sideways by more than
   `max_gap_mm`, that gap is found for that leg or an earlier one, with its size and what's at each
   end. No gap is found for a leg that doesn't need it. A pallet counts as stopped by a wall, the
-  door, or a pallet that meets a fifth of the shorter one's side. Each gap is judged alone, so
-  several narrow ones in a line aren't added up. Printing the gaps that were found is only tested.
+  door, or a pallet that meets a fifth of the shorter one's side. Narrow gaps that add up, and
+  printing the gaps that were found, are only tested.
 - **The page.** What's printed is the page of the plan that passed the check. It names that plan's
   hole, by number and position. Its tables are given a row for each leg, with that leg's weights,
   and one for each pallet, with its id, stop, weight, position, sides and turn. Lining those rows

@@ -3,7 +3,7 @@ import ./plan { Plan }
 import ./stowage { Placed }
 import ./truck { Floor, Truck }
 
-part proofs/braces
+part pushing, proofs/braces
 
 pub type Direction = lengthwise | sideways
 
@@ -140,7 +140,11 @@ fn can_hold(a: Block, b: Block) -> Bool {
 }
 
 // The gaps that first need braces on one leg.
-pub data Opening { after_stop: Int, gaps: List<Gap> }
+pub data Opening {
+  after_stop: Int,
+  wide: List<Gap>,
+  narrow: List<Gap>,  // Each is in a line whose gaps add up to too much.
+}
 
 // Returns the new gaps of each leg but the last, which has no freight.
 pub fn on_trip(plan: Plan) -> List<Opening> {
@@ -163,7 +167,7 @@ pub fn on_trip(plan: Plan) -> List<Opening> {
 
   // Nor is a gap listed on a leg that doesn't need it.
   claim every opening in result {
-    every gap in opening.gaps { is_needed(plan.truck, plan.load, opening.after_stop, gap) }
+    every gap in opening.wide { is_needed(plan.truck, plan.load, opening.after_stop, gap) }
   }
 
   var openings = List<Opening>(), braced = List<Gap>()
@@ -178,27 +182,42 @@ pub fn on_trip(plan: Plan) -> List<Opening> {
     }
 
     invariant every opening in openings {
-      every gap in opening.gaps { is_needed(plan.truck, plan.load, opening.after_stop, gap) }
+      every gap in opening.wide { is_needed(plan.truck, plan.load, opening.after_stop, gap) }
     }
 
-    gaps = on_leg(plan.truck, plan.load, leg.after_stop)
-    openings.push(Opening {
-      after_stop: leg.after_stop,
-      gaps: gaps.filter(gap => not braced.has(gap)),
-    })
-
-    prove every gap in gaps { listed_in(openings).has(gap) }
-    braced = gaps
+    openings.push(start_leg(plan.truck, plan.load, leg.after_stop, edit braced))
   }
 
   prove every placed in plan.load { placed.pallet.stop <= legs[legs.size - 1].after_stop }
   openings
 }
 
-spec fn listed_in(openings: [Opening]) -> [Gap] { openings.flat_map(opening => opening.gaps) }
+spec fn listed_in(openings: [Opening]) -> [Gap] { openings.flat_map(opening => opening.wide) }
 
-// Returns the gaps that need braces on one leg: first the lengthwise ones, and then the sideways.
-pub fn on_leg(truck: Truck, load: [Placed], after_stop: Int) -> List<Gap> {
+pub fn at_departure(plan: Plan) -> List<Gap> {
+  var braced = List<Gap>()
+  _ = start_leg(plan.truck, plan.load, 0, edit braced)
+  braced
+}
+
+// Brings `braced` from the braces of the leg before to those of this one, and returns what to fit.
+fn start_leg(truck: Truck, load: [Placed], after_stop: Int, edit braced: List<Gap>) -> Opening {
+  braced.retain(gap => keeps_its_ends(load, after_stop, gap))
+
+  wide = on_leg(truck, load, after_stop).filter(gap => not braced.has(gap))
+  braced += wide
+
+  first_narrow = braced.size
+  brace_narrow_gaps(truck, load, after_stop, edit braced)
+  Opening { after_stop, wide, narrow: braced[first_narrow..] }
+}
+
+fn keeps_its_ends(load: [Placed], after_stop: Int, gap: Gap) -> Bool {
+  [gap.before, gap.after].all(end => end is not some(at) or load[at].pallet.stop > after_stop)
+}
+
+// Returns the gaps that are too wide on one leg: first the lengthwise ones, and then the sideways.
+fn on_leg(truck: Truck, load: [Placed], after_stop: Int) -> List<Gap> {
   claim every slide: Slide { is_braced(truck, load, after_stop, result, slide) }
   claim every gap in result { is_needed(truck, load, after_stop, gap) }
 
@@ -224,7 +243,6 @@ fn add_gaps(
   }
 
   blocks = blocks_aboard(load, after_stop, direction)
-  far_wall = if direction is :lengthwise { truck.floor.length_mm } else { truck.floor.width_mm }
   for done, one in blocks {
     invariant every i in 0..done {
       is_braced(truck, load, after_stop, gaps, Slide {
@@ -239,7 +257,7 @@ fn add_gaps(
         })
     }
 
-    [before, after] = gaps_around(one, blocks, direction, far_wall)
+    [before, after] = gaps_around(truck.floor, one, blocks, direction)
     proof room_before_stops(truck, load, after_stop, direction, blocks, one, before)
     proof room_after_stops(truck, load, after_stop, direction, blocks, one, after)
     if before.span.size() > truck.max_gap_mm { gaps.push_unique(before) }
@@ -259,27 +277,13 @@ fn blocks_aboard(load: [Placed], after_stop: Int, direction: Direction) -> List<
 }
 
 // Returns the space on each side of a block, up to the nearest thing that would stop it.
-fn gaps_around(one: Block, blocks: [Block], direction: Direction, far_wall: Int) -> [Gap; 2] {
+fn gaps_around(floor: Floor, one: Block, blocks: [Block], direction: Direction) -> [Gap; 2] {
   claim is_room_before(one, blocks, direction, result[0])
-  claim is_room_after(one, blocks, direction, far_wall, result[1])
+  claim is_room_after(one, blocks, direction, far_wall_of(floor, direction), result[1])
 
-  (span, face) = (one.span, one.face)
-  var before = Gap {
-    direction,
-    before: none,
-    after: one.at,
-    span: Span { start: 0, end: span.start },
-    face,
-  }
-
-  var after = Gap {
-    direction,
-    before: one.at,
-    after: none,
-    span: Span { start: span.end, end: far_wall },
-    face,
-  }
-
+  span = one.span
+  var before = gap_to_wall(floor, Way { direction, is_onward: false }, one)
+  var after = gap_to_wall(floor, Way { direction, is_onward: true }, one)
   for other in blocks {
     if not can_hold(one, other) { continue }
     if before.span.start < other.span.end <= span.start { before = between(other, one, direction) }
@@ -287,6 +291,17 @@ fn gaps_around(one: Block, blocks: [Block], direction: Direction, far_wall: Int)
   }
 
   [before, after]
+}
+
+fn gap_to_wall(floor: Floor, way: Way, one: Block) -> Gap {
+  (direction, face) = (way.direction, one.face)
+  if way.is_onward {
+    end = if direction is :lengthwise { floor.length_mm } else { floor.width_mm }
+    Gap { direction, before: one.at, after: none, span: Span { start: one.span.end, end }, face }
+  } else {
+    end = one.span.start
+    Gap { direction, before: none, after: one.at, span: Span { start: 0, end }, face }
+  }
 }
 
 fn between(first: Block, second: Block, direction: Direction) -> Gap {

@@ -85,7 +85,7 @@ fn area_of(placed: Placed) -> Area {
 }
 
 fn gap_areas(plan: Plan) -> List<Area> {
-  braces.on_leg(plan.truck, plan.load, 0).map(gap => match gap.direction {
+  braces.at_departure(plan).map(gap => match gap.direction {
     :lengthwise => Area { along: gap.span, across: gap.face }
     :sideways => Area { along: gap.face, across: gap.span }
   })

@@ -147,13 +147,17 @@ fn brace_list(plan: Plan) -> Text {
   var text = "BRACES (gaps over {plan.truck.max_gap_mm.with_commas()} mm)\n"
   for opening in braces.on_trip(plan) {
     text += "{leg_name(opening.after_stop)}{if opening.after_stop == 0 { "" } else { ", add" }}:"
-    text += if opening.gaps.is_empty() { " none\n" } else { "\n" }
-    for gap in opening.gaps {
-      text += "{gap.span.size().with_commas().pad_start(8)} mm  {describe(gap)}\n"
-    }
+    lines = brace_lines(opening.wide, "") + brace_lines(opening.narrow, " (narrow gaps add up)")
+    text += if lines.is_empty() { " none\n" } else { "\n{lines}" }
   }
 
   text
+}
+
+fn brace_lines(gaps: [Gap], note: Str) -> Text {
+  gaps
+    .map(gap => "{gap.span.size().with_commas().pad_start(8)} mm  {describe(gap)}{note}\n")
+    .join("")
 }
 
 fn describe(gap: Gap) -> Text {

@@ -40,7 +40,7 @@ pub data Truck {
   drive: Axle,
   trailer: Axle,
   max_total_kg: Kg,
-  max_gap_mm: Mm = 100,  // A wider gap needs a brace.
+  max_gap_mm: Mm = 100,  // A pallet that could move further needs a brace.
 }
   where slider.holes_mm.all(hole => hole > kingpin_mm),
     "the slider's holes must be behind the kingpin",

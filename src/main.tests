@@ -144,6 +144,89 @@ test "narrow gaps that add up to just the limit need no brace" with scenarios {
   })
 }
 
+// #3 can only leave through the brace between #4 and the right wall.
+test "a sideways brace that comes out for a delivery is put back" with scenarios {
+  with_examples(() => {
+    list = "A,1150,750,2700,2,no\nB,1880,1290,650,2,\nC,880,950,1300,1,\nD,1200,1000,2650,3,\n"
+    expect braces_for(list) == """
+      At departure:
+        14,120 mm  lengthwise  between #3 and the door
+        12,970 mm  lengthwise  between #4 and the door
+           260 mm  sideways    between #1 and #3
+         1,750 mm  sideways    between #4 and the right wall
+      After stop 1, add:
+        15,000 mm  lengthwise  between #2 and the door
+         1,750 mm  sideways    between #4 and the right wall (put back)
+      After stop 2, add:
+         1,300 mm  sideways    between the left wall and #2
+      """
+  })
+}
+
+// #3 leaves through the first 180 mm of the brace behind #2.
+test "a brace to the door is put back, and one that's clear of the path isn't" with scenarios {
+  with_examples(() => {
+    list = "A,1200,1000,1300,1,\nB,1220,1020,2400,2,no\nC,1220,1020,500,2,no\n"
+    expect braces_for(list) == """
+      At departure:
+        14,780 mm  lengthwise  between #2 and the door
+        13,780 mm  lengthwise  between #3 and the door
+           460 mm  sideways    between #2 and the right wall
+         1,300 mm  sideways    between #3 and the right wall
+      After stop 1, add:
+        14,780 mm  lengthwise  between #1 and the door
+        14,780 mm  lengthwise  between #2 and the door (put back)
+      """
+  })
+}
+
+// The brace behind #1 ends 1,220 mm from the left wall, just where #3 begins.
+test "a brace that only touches the edge of a path stays in" with scenarios {
+  with_examples(() => {
+    list = "A,1910,910,1700,2,\nB,1220,1020,3050,2,\nC,2130,760,2550,1,no\n"
+    expect braces_for(list) == """
+      At departure:
+        14,980 mm  lengthwise  between #1 and the door
+        11,960 mm  lengthwise  between #3 and the door
+           370 mm  sideways    between #1 and #2
+         1,220 mm  sideways    between the left wall and #3
+           520 mm  sideways    between #3 and the right wall
+      After stop 1, add:
+        14,090 mm  lengthwise  between #2 and the door
+      """
+  })
+}
+
+test "narrow gaps add up lengthwise, and a brace is put back at a later stop" with scenarios {
+  with_examples(() => {
+    list = "P0,1200,800,2058,5,no\nP1,1100,1100,3914,3,\nP2,1200,800,2455,5,\n"
+      + "P3,1200,1000,3284,4,\nP4,1100,1100,2149,5,\nP5,1200,1000,2891,1,\nP6,1200,1000,4350,3,\n"
+    expect braces_for(list) == """
+      At departure:
+         4,066 mm  lengthwise  between the front wall and #1
+         1,200 mm  lengthwise  between #1 and #5
+         4,066 mm  lengthwise  between the front wall and #2
+         7,234 mm  lengthwise  between #7 and the door
+           600 mm  sideways    between #2 and the right wall
+           700 mm  sideways    between the left wall and #4
+           200 mm  sideways    between #5 and #6
+           750 mm  sideways    between the left wall and #7
+           750 mm  sideways    between #7 and the right wall
+           100 mm  lengthwise  between #3 and #6 (narrow gaps add up)
+      After stop 1, add:
+         8,434 mm  lengthwise  between #5 and the door
+         8,534 mm  lengthwise  between #6 and the door
+      After stop 3, add:
+        10,734 mm  lengthwise  between #1 and the door
+         9,634 mm  lengthwise  between #3 and the door
+         9,534 mm  lengthwise  between #4 and the door
+      After stop 4, add:
+         1,700 mm  sideways    between the left wall and #3
+        10,734 mm  lengthwise  between #1 and the door (put back)
+      """
+  })
+}
+
 // A longer search finds a better plan for this list. If a change to the search makes the two plans
 // alike, find another list.
 test "--effort sets how long the search runs, and is 1 unless it's given" with scenarios {

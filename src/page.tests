@@ -160,7 +160,7 @@ fn expect_center(center: Str, truck: Truck, aboard: [Row]) {
 data Brace { is_lengthwise: Bool, before: Int?, after: Int?, mm: Int }
 
 // The lines under one leg's heading.
-data Listing { wide: List<Brace>, narrow: List<Brace> }
+data Listing { wide: List<Brace>, narrow: List<Brace>, put_back: List<Brace> }
 
 fn read_end(name: Str, wall: Str) -> Int? {
   if name == wall { return none }
@@ -185,12 +185,15 @@ fn read_brace(line: Str) -> Brace {
 
 fn read_listing(lines: [Str]) -> Listing {
   narrow_note = " (narrow gaps add up)"
+  put_back_note = " (put back)"
   wide = lines.filter(line => not line.ends_with(")"))
   narrow = lines.filter(line => line.ends_with(narrow_note))
-  expect lines == wide + narrow
+  put_back = lines.filter(line => line.ends_with(put_back_note))
+  expect lines == wide + narrow + put_back
   Listing {
     wide: wide.map(line => read_brace(line)),
     narrow: narrow.map(line => read_brace(line.trim_suffix(narrow_note))),
+    put_back: put_back.map(line => read_brace(line.trim_suffix(put_back_note))),
   }
 }
 
@@ -339,6 +342,23 @@ fn Brace.has_both_ends(self, rows: [Row], after_stop: Int) -> Bool {
   [@before, @after].all(end => end.map(at => rows[at].stop > after_stop) else true)
 }
 
+// Returns where a brace starts and ends in one direction. It's as broad as its ends have in common.
+fn Brace.extent(self, rows: [Row], is_lengthwise: Bool) -> (Int, Int) {
+  if is_lengthwise == @is_lengthwise {
+    start = @before.map(at => rows[at].extent(is_lengthwise).1) else 0
+    return (start, start + @mm)
+  }
+
+  ends = [@before, @after].filter_map(end => end.map(at => rows[at].extent(is_lengthwise)))
+  (ends.map(end => end.0).sorted().reversed()[0], ends.map(end => end.1).sorted()[0])
+}
+
+fn Brace.bars(self, rows: [Row], leaving: Row) -> Bool {
+  (_, rear) = @extent(rows, is_lengthwise: true)
+  (left, right) = @extent(rows, is_lengthwise: false)
+  rear > leaving.front + leaving.along and left < leaving.left + leaving.across and leaving.left < right
+}
+
 // Follows the page from leg to leg as a crew would, and keeps track of the braces that are in.
 fn expect_braces(text: Str, truck: Truck, rows: [Row], legs: [Int]) {
   lines = text.lines()
@@ -350,7 +370,13 @@ fn expect_braces(text: Str, truck: Truck, rows: [Row], legs: [Int]) {
     ways = four_ways(truck, rows, after_stop)
     fitted.retain(brace => brace.has_both_ends(rows, after_stop))
 
-    fitted += listing.wide
+    leaving = rows.filter(row => row.stop == after_stop)
+    taken_out = fitted.filter(brace => leaving.any(row => brace.bars(rows, row)))
+    fitted.retain(brace => not taken_out.has(brace))
+    expect listing.put_back.all(brace => taken_out.has(brace))
+    expect taken_out.all(brace => listing.put_back.has(brace))
+
+    fitted += listing.put_back + listing.wide
     expect_wide_gaps(listing.wide, ways, fitted, truck.max_gap_mm)
     for brace in listing.narrow {
       expect ways.any(way => way.next_choices(fitted, truck.max_gap_mm).has(brace))

@@ -14,8 +14,6 @@
   crates that stand abreast for different stops leave one 650 mm off center.
 - **Can any pallet hold any other?** Here it can, whatever they weigh, if they meet along a fifth of
   the shorter one's side. So a 20 kg carton, with a brace behind it, counts as holding 3,000 kg.
-- **Should the page say when a brace has to come out and go back?** Here it only says what to add. A
-  brace between two pallets that stay may lie across the path of one that leaves.
 - **May freight behind the rear axles lift the tractor?** Here it may, down to each group's `min_kg`,
   which is 0 unless it's given. With none, a plan may leave 1,800 kg on drive axles that carry
   5,600 kg empty. The alternative is to require `min_kg` for the steer and drive axles.
@@ -35,6 +33,7 @@
 9. If I fit the braces as the page says, then on no leg can a pallet move more than `max_gap_mm`,
    even by pushing others.
 10. A narrow gap is braced only in a line whose gaps add up to too much.
+11. Every brace that comes out for a delivery, and whose ends stay aboard, is listed to be put back.
 
 ## Other rules that a user would notice
 - Pallets aren't stacked, and may touch each other and the walls. Add any clearance to their sizes.
@@ -55,6 +54,12 @@
   that they'd be thrown at. That needn't give the fewest braces.
 - A gap that's marked "narrow gaps add up" can be over `max_gap_mm`, if each of its pallets has
   something nearer. It isn't listed again when that leaves, since its brace is in.
+- A brace takes up its whole gap, as the diagram would shade it. It comes out if any of that lies
+  straight between the door and the rear of a pallet for the stop, but not if it only touches that
+  path. It's listed once at each such stop, if both its ends are still aboard, as walls and the door
+  always are.
+- A leg's wide gaps are listed first, then its narrow gaps, and then the braces to put back, in the
+  order that they were first listed.
 - A search that gives up names one fault of its best try: how far it stuck out of the door, or if it
   fit, the group and the leg that were furthest outside a limit.
 - Holes are numbered in the order that the truck's file lists them.

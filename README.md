@@ -3,7 +3,7 @@
 Positions pallets along a trailer's floor so that every axle stays within its limits, at departure
 and after each delivery. It arranges rows, turns pallets where that helps, and chooses a hole for the
 sliding rear axles. It prints the axle weights for every leg, a floor diagram, a loading order and
-the gaps that need braces.
+the gaps that need braces, with those to put back after a delivery.
 
     stet build -o tmp/axleplan
     tmp/axleplan examples/truck.json examples/pallets.csv
@@ -77,8 +77,8 @@ measured back from the inside of the trailer's front wall, to the middle of a gr
 - **The braces.** If, on any leg, a pallet could slide straight ahead, back or sideways by more than
   `max_gap_mm`, that gap is found for that leg or an earlier one, with its size and what's at each
   end. No gap is found for a leg that doesn't need it. A pallet counts as stopped by a wall, the
-  door, or a pallet that meets a fifth of the shorter one's side. Narrow gaps that add up, and
-  printing the gaps that were found, are only tested.
+  door, or a pallet that meets a fifth of the shorter one's side. Narrow gaps that add up, braces to
+  put back, and printing the gaps that were found, are only tested.
 - **The page.** What's printed is the page of the plan that passed the check. It names that plan's
   hole, by number and position. Its tables are given a row for each leg, with that leg's weights,
   and one for each pallet, with its id, stop, weight, position, sides and turn. Lining those rows

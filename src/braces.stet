@@ -25,6 +25,17 @@ pub data Gap {
   face: Span,  // Where it lies in the other.
 }
 
+// A rectangle of the floor.
+pub data Area { along: Span, across: Span }
+
+// Returns what a brace in the gap takes up.
+pub fn Gap.area(self) -> Area {
+  match @direction {
+    :lengthwise => Area { along: @span, across: @face }
+    :sideways => Area { along: @face, across: @span }
+  }
+}
+
 // The spec functions from here to `is_braced` say which gaps need braces, in terms of the pallets.
 spec fn start_of(p: Placed, direction: Direction) -> Int {
   if direction is :lengthwise { p.front } else { p.left }
@@ -139,14 +150,15 @@ fn can_hold(a: Block, b: Block) -> Bool {
   5 * a.face.shared_with(b.face).size() >= min(a.face.size(), b.face.size())
 }
 
-// The gaps that first need braces on one leg.
+// The braces to fit before one leg.
 pub data Opening {
   after_stop: Int,
   wide: List<Gap>,
-  narrow: List<Gap>,  // Each is in a line whose gaps add up to too much.
+  narrow: List<Gap>,    // Each is in a line whose gaps add up to too much.
+  put_back: List<Gap>,  // Each had to come out for the delivery.
 }
 
-// Returns the new gaps of each leg but the last, which has no freight.
+// Returns what to fit before each leg but the last, which has no freight.
 pub fn on_trip(plan: Plan) -> List<Opening> {
   spec legs = plan.legs
   claim result.size == legs.size - 1
@@ -203,17 +215,29 @@ pub fn at_departure(plan: Plan) -> List<Gap> {
 // Brings `braced` from the braces of the leg before to those of this one, and returns what to fit.
 fn start_leg(truck: Truck, load: [Placed], after_stop: Int, edit braced: List<Gap>) -> Opening {
   braced.retain(gap => keeps_its_ends(load, after_stop, gap))
+  put_back = braced.filter(gap => comes_out(load, after_stop, gap))
 
   wide = on_leg(truck, load, after_stop).filter(gap => not braced.has(gap))
   braced += wide
 
   first_narrow = braced.size
   brace_narrow_gaps(truck, load, after_stop, edit braced)
-  Opening { after_stop, wide, narrow: braced[first_narrow..] }
+  Opening { after_stop, wide, narrow: braced[first_narrow..], put_back }
 }
 
 fn keeps_its_ends(load: [Placed], after_stop: Int, gap: Gap) -> Bool {
   [gap.before, gap.after].all(end => end is not some(at) or load[at].pallet.stop > after_stop)
+}
+
+// Whether any of a brace lies straight between the door and a pallet for this stop.
+fn comes_out(load: [Placed], stop: Int, gap: Gap) -> Bool {
+  area = gap.area()
+  load.any(placed => {
+    placed.pallet.stop == stop
+      and area.along.end > placed.rear()
+      and area.across.start < placed.right()
+      and area.across.end > placed.left
+  })
 }
 
 // Returns the gaps that are too wide on one leg: first the lengthwise ones, and then the sideways.

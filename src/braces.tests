@@ -32,6 +32,55 @@ test "a delivery opens gaps beside and behind what's left" {
   expect on_leg(round_truck(), load, 2).is_empty()
 }
 
+fn crate(front: Int, left: Int, along: Int, across: Int, stop: Int) -> Placed {
+  Placed {
+    ..at(front, left),
+    pallet: Pallet { ..pallet(stop, 10), length_mm: along, width_mm: across },
+  }
+}
+
+fn trip_of(load: [Placed]) -> List<Opening> {
+  on_trip(
+    Plan.of(round_truck(), load.map(placed => placed.pallet), 11_000, load) else panic("it's legal")
+  )
+}
+
+fn sideways(gaps: [Gap]) -> List<(Size?, Size?, Int)> {
+  gaps
+    .filter(gap => gap.direction is :sideways)
+    .map(gap => (gap.before, gap.after, gap.span.size()))
+}
+
+test "a narrow gap's brace is put back once at each stop where it comes out" {
+  ahead = [crate(0, 1_200, 50, 50, 3), crate(50, 1_200, 50, 50, 1), crate(100, 1_200, 50, 50, 1)]
+  row = [crate(500, 0, 900, 1_200, 4), crate(500, 1_300, 900, 1_150, 4)]
+  trip = trip_of(ahead[..] + row + [crate(2_000, 0, 500, 500, 2)])
+  expect sideways(trip[0].narrow) == [(3, 4, 100)]
+  expect trip.map(opening => sideways(opening.put_back).count(gap => gap == (3, 4, 100)))
+    == [0, 1, 0, 1]
+}
+
+test "a brace stays in if none of it is behind a leaving pallet" {
+  // The second pallet reaches into the gap beside the first, too little to hold it.
+  trip = trip_of([crate(0, 0, 1_000, 1_000, 2), crate(900, 1_500, 1_000, 500, 1)])
+  expect sideways(trip[0].wide).has((0, none, 1_500))
+  expect trip[1].put_back.is_empty()
+}
+
+// To its left, the third pallet has 60 mm to the fourth, which can go 60 mm more, and 110 mm to the
+// first. The first has the second nearer.
+test "a brace that's in already isn't listed again when its gap becomes the nearest" {
+  trip = trip_of([
+    crate(0, 0, 1_000, 1_000, 2),
+    crate(0, 1_060, 400, 1_380, 2),
+    crate(500, 1_110, 1_000, 1_390, 2),
+    crate(1_100, 60, 400, 990, 1),
+  ])
+
+  expect sideways(trip[0].wide) == [] and sideways(trip[0].narrow) == [(0, 2, 110)]
+  expect sideways(trip[1].wide) == []
+}
+
 // The model slides a pallet a millimeter at a time on a tiny floor. No side is over 5 mm, so any
 // contact holds.
 type Small = Int where 1 <= it <= 5

@@ -1,5 +1,5 @@
 // Draws the floor from above, with the front wall at the top.
-import ./braces { Span }
+import ./braces { Area, Span }
 import ./plan { Plan }
 import ./stowage { Placed }
 
@@ -30,9 +30,6 @@ fn scale(size_mm: Int, usual_cells: Int, needs: [Need], marks: [Int]) -> Map<Int
 }
 
 type Canvas { line_of: Map<Int, Int>, column_of: Map<Int, Int>, cells: List<List<u8>> }
-
-// A rectangle of the floor.
-data Area { along: Span, across: Span }
 
 // Returns the top, bottom, left and right borders.
 fn Canvas.borders(self, area: Area) -> (Int, Int, Int, Int) {
@@ -84,16 +81,9 @@ fn area_of(placed: Placed) -> Area {
   }
 }
 
-fn gap_areas(plan: Plan) -> List<Area> {
-  braces.at_departure(plan).map(gap => match gap.direction {
-    :lengthwise => Area { along: gap.span, across: gap.face }
-    :sideways => Area { along: gap.face, across: gap.span }
-  })
-}
-
 fn paint(plan: Plan, marks: [Int]) -> Canvas {
   floor = plan.truck.floor
-  gaps = gap_areas(plan)
+  gaps = braces.at_departure(plan).map(gap => gap.area())
   var down = gaps.map(gap => Need { span: gap.along, cells: 2 })
   var over = gaps.map(gap => Need { span: gap.across, cells: 2 })
   for at, placed in plan.load {

@@ -356,7 +356,9 @@ fn Brace.extent(self, rows: [Row], is_lengthwise: Bool) -> (Int, Int) {
 fn Brace.bars(self, rows: [Row], leaving: Row) -> Bool {
   (_, rear) = @extent(rows, is_lengthwise: true)
   (left, right) = @extent(rows, is_lengthwise: false)
-  rear > leaving.front + leaving.along and left < leaving.left + leaving.across and leaving.left < right
+  rear > leaving.front + leaving.along
+    and left < leaving.left + leaving.across
+    and leaving.left < right
 }
 
 // Follows the page from leg to leg as a crew would, and keeps track of the braces that are in.

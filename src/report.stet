@@ -142,12 +142,14 @@ fn aligned(lines: [List<Text>], text_columns: [Int]) -> Text {
   unicode.format_table(lines, alignments)
 }
 
-// Lists each gap on the leg where it first opens.
+// Lists each brace on the leg that first needs it, and again at each stop where it comes out.
 fn brace_list(plan: Plan) -> Text {
   var text = "BRACES (gaps over {plan.truck.max_gap_mm.with_commas()} mm)\n"
   for opening in braces.on_trip(plan) {
     text += "{leg_name(opening.after_stop)}{if opening.after_stop == 0 { "" } else { ", add" }}:"
-    lines = brace_lines(opening.wide, "") + brace_lines(opening.narrow, " (narrow gaps add up)")
+    lines = brace_lines(opening.wide, "")
+      + brace_lines(opening.narrow, " (narrow gaps add up)")
+      + brace_lines(opening.put_back, " (put back)")
     text += if lines.is_empty() { " none\n" } else { "\n{lines}" }
   }
 

@@ -74,11 +74,14 @@ measured back from the inside of the trailer's front wall, to the middle of a gr
 - **"No plan is possible".** Exit code 1 is given only if no hole and no placing of the pallets, in
   whole millimeters, keeps the rules above, and the reason that's chosen is true. The converse isn't
   promised: some impossible loads get code 3. The message's wording is only tested.
-- **The braces.** If, on any leg, a pallet could slide straight ahead, back or sideways by more than
-  `max_gap_mm`, that gap is found for that leg or an earlier one, with its size and what's at each
-  end. No gap is found for a leg that doesn't need it. A pallet counts as stopped by a wall, the
-  door, or a pallet that meets a fifth of the shorter one's side. Narrow gaps that add up, braces to
-  put back, and printing the gaps that were found, are only tested.
+- **The braces,** for a crew that fits each one that's found, and loses it when either end leaves or
+  a delivery runs into it. A pallet counts as stopped by a wall, the door, or a pallet that meets a
+  fifth of the shorter one's side.
+  - If, on any leg, a pallet could slide straight ahead, back or sideways by more than `max_gap_mm`,
+    a brace of that size is in that gap. No wide gap is found for a leg that doesn't need it.
+  - The braces to put back at a stop are just those that lie between the door and a pallet for that
+    stop, and whose ends both stay aboard.
+  - Narrow gaps that add up, and printing the braces that were found, are only tested.
 - **The page.** What's printed is the page of the plan that passed the check. It names that plan's
   hole, by number and position. Its tables are given a row for each leg, with that leg's weights,
   and one for each pallet, with its id, stop, weight, position, sides and turn. Lining those rows

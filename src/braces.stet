@@ -3,7 +3,7 @@ import ./plan { Plan }
 import ./stowage { Placed }
 import ./truck { Floor, Truck }
 
-part pushing, proofs/braces
+part crew, pushing, proofs/braces
 
 pub type Direction = lengthwise | sideways
 
@@ -162,49 +162,25 @@ pub data Opening {
 pub fn on_trip(plan: Plan) -> List<Opening> {
   spec legs = plan.legs
   claim result.size == legs.size - 1
-  claim every at, opening in result { opening.after_stop == legs[at].after_stop }
-
-  // On no leg can a pallet slide too far, but into a gap that has been listed by then.
-  claim every at, leg in legs {
-    every slide: Slide {
-      is_braced(
-        plan.truck,
-        plan.load,
-        leg.after_stop,
-        listed_in(result[..min(at + 1, result.size)]),
-        slide,
-      )
-    }
-  }
-
-  // Nor is a gap listed on a leg that doesn't need it.
-  claim every opening in result {
-    every gap in opening.wide { is_needed(plan.truck, plan.load, opening.after_stop, gap) }
+  claim every placed in plan.load { placed.pallet.stop <= legs[result.size].after_stop }
+  claim every at, opening in result {
+    opening.after_stop == legs[at].after_stop
+      and is_right(plan.truck, plan.load, in_place(plan.load, result[..at]), opening)
   }
 
   var openings = List<Opening>(), braced = List<Gap>()
   for done, leg in plan.legs.first_items(plan.legs.size - 1) {
-    invariant openings.size == done
-    invariant every at, opening in openings { opening.after_stop == legs[at].after_stop }
-    invariant every gap in braced { listed_in(openings).has(gap) }
-    invariant every at in 0..done {
-      every slide: Slide {
-        is_braced(plan.truck, plan.load, legs[at].after_stop, listed_in(openings[..at + 1]), slide)
-      }
-    }
-
-    invariant every opening in openings {
-      every gap in opening.wide { is_needed(plan.truck, plan.load, opening.after_stop, gap) }
+    invariant openings.size == done and braced == in_place(plan.load, openings)
+    invariant every at, opening in openings {
+      opening.after_stop == legs[at].after_stop
+        and is_right(plan.truck, plan.load, in_place(plan.load, openings[..at]), opening)
     }
 
     openings.push(start_leg(plan.truck, plan.load, leg.after_stop, edit braced))
   }
 
-  prove every placed in plan.load { placed.pallet.stop <= legs[legs.size - 1].after_stop }
   openings
 }
-
-spec fn listed_in(openings: [Opening]) -> [Gap] { openings.flat_map(opening => opening.wide) }
 
 pub fn at_departure(plan: Plan) -> List<Gap> {
   var braced = List<Gap>()
@@ -214,6 +190,9 @@ pub fn at_departure(plan: Plan) -> List<Gap> {
 
 // Brings `braced` from the braces of the leg before to those of this one, and returns what to fit.
 fn start_leg(truck: Truck, load: [Placed], after_stop: Int, edit braced: List<Gap>) -> Opening {
+  claim result.after_stop == after_stop and is_right(truck, load, old braced, result)
+  claim braced == still_in(load, old braced, result) + result.wide + result.narrow
+
   braced.retain(gap => keeps_its_ends(load, after_stop, gap))
   put_back = braced.filter(gap => comes_out(load, after_stop, gap))
 
@@ -226,11 +205,15 @@ fn start_leg(truck: Truck, load: [Placed], after_stop: Int, edit braced: List<Ga
 }
 
 fn keeps_its_ends(load: [Placed], after_stop: Int, gap: Gap) -> Bool {
+  claim result == has_both_ends(load, after_stop, gap)
+
   [gap.before, gap.after].all(end => end is not some(at) or load[at].pallet.stop > after_stop)
 }
 
 // Whether any of a brace lies straight between the door and a pallet for this stop.
 fn comes_out(load: [Placed], stop: Int, gap: Gap) -> Bool {
+  claim result == is_in_the_way(load, stop, gap)
+
   area = gap.area()
   load.any(placed => {
     placed.pallet.stop == stop

@@ -13,6 +13,8 @@ data Travel {
 
 // Adds braces until no pallet can go too far in any of the four ways.
 fn brace_narrow_gaps(truck: Truck, load: [Placed], after_stop: Int, edit braced: List<Gap>) {
+  claim braced.starts_with(old braced)
+
   for direction in Direction.all {
     for is_onward in [false, true] {
       brace_lines(truck, load, after_stop, Way { direction, is_onward }, edit braced)
@@ -22,6 +24,8 @@ fn brace_narrow_gaps(truck: Truck, load: [Placed], after_stop: Int, edit braced:
 
 // Works back from the wall, so a block's travel is known before those of any that could push it.
 fn brace_lines(truck: Truck, load: [Placed], after_stop: Int, way: Way, edit braced: List<Gap>) {
+  claim braced.starts_with(old braced)
+
   blocks = blocks_aboard(load, after_stop, way.direction)
     .sorted_by(one => if way.is_onward { -one.span.start } else { one.span.end })
 

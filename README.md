@@ -79,9 +79,11 @@ measured back from the inside of the trailer's front wall, to the middle of a gr
   fifth of the shorter one's side.
   - If, on any leg, a pallet could slide straight ahead, back or sideways by more than `max_gap_mm`,
     a brace of that size is in that gap. No wide gap is found for a leg that doesn't need it.
+  - On no leg can a pallet move more than `max_gap_mm` in any of those four directions, even by
+    pushing others.
   - The braces to put back at a stop are just those that lie between the door and a pallet for that
     stop, and whose ends both stay aboard.
-  - Narrow gaps that add up, and printing the braces that were found, are only tested.
+  - Which narrow gaps are braced, and printing the braces that were found, are only tested.
 - **The page.** What's printed is the page of the plan that passed the check. It names that plan's
   hole, by number and position. Its tables are given a row for each leg, with that leg's weights,
   and one for each pallet, with its id, stop, weight, position, sides and turn. Lining those rows

@@ -3,7 +3,7 @@ import ./plan { Plan }
 import ./stowage { Placed }
 import ./truck { Floor, Truck }
 
-part crew, pushing, proofs/braces
+part crew, pushing, proofs/braces, proofs/pushing
 
 pub type Direction = lengthwise | sideways
 
@@ -190,6 +190,7 @@ pub fn at_departure(plan: Plan) -> List<Gap> {
 
 // Brings `braced` from the braces of the leg before to those of this one, and returns what to fit.
 fn start_leg(truck: Truck, load: [Placed], after_stop: Int, edit braced: List<Gap>) -> Opening {
+  proved require stowage.is_well_stowed(truck.floor, load)
   claim result.after_stop == after_stop and is_right(truck, load, old braced, result)
   claim braced == still_in(load, old braced, result) + result.wide + result.narrow
 
@@ -274,6 +275,7 @@ fn add_gaps(
 
 fn blocks_aboard(load: [Placed], after_stop: Int, direction: Direction) -> List<Block> {
   claim are_blocks_of(load, after_stop, direction, result)
+  claim result.all_distinct(one => one.at)
 
   var blocks = List<Block>()
   for at, placed in load {

@@ -58,6 +58,8 @@ spec fn is_right(truck: Truck, load: [Placed], earlier: [Gap], opening: Opening)
   // A pallet that could slide too far has a brace in, and no wide gap is listed for nothing.
   (every slide: Slide { is_braced(truck, load, stop, fitted, slide) })
     and (every gap in opening.wide { is_needed(truck, load, stop, gap) })
+    // Nor can one go too far by pushing others.
+    and (every way: Way { is_secure(truck, load, stop, way, fitted) })
     // The braces to put back are just those that came out, and still have both their ends.
     and every gap: Gap {
       opening.put_back.has(gap)

@@ -4,6 +4,69 @@ part of braces
 // One of the four ways that freight could be thrown. Onward is toward the door or the right wall.
 data Way { direction: Direction, is_onward: Bool }
 
+const ways = [
+  Way { direction: :lengthwise, is_onward: false },
+  Way { direction: :lengthwise, is_onward: true },
+  Way { direction: :sideways, is_onward: false },
+  Way { direction: :sideways, is_onward: true },
+]
+
+// The pallet that closes a gap when it's thrown this way, and the one that it then pushes.
+fn Way.pusher(self, gap: Gap) -> Size? {
+  if @is_onward { gap.before } else { gap.after }
+}
+
+fn Way.pushed(self, gap: Gap) -> Size? {
+  if @is_onward { gap.after } else { gap.before }
+}
+
+// The spec functions from here to `is_secure` say how far pallets can go, in terms of the pallets.
+spec data Throw { floor: Floor, load: List<Placed>, after_stop: Int, way: Way }
+
+// Whether a gap runs from a pallet to a wall or to a pallet that would hold it, and is as broad as
+// they have in common.
+spec fn is_gap(throw: Throw, gap: Gap) -> Bool {
+  load = throw.load
+  side: Direction = if gap.direction is :lengthwise { :sideways } else { :lengthwise }
+  some(a) = throw.way.pusher(gap) else return false
+  b = throw.way.pushed(gap) else a
+  gap.direction == throw.way.direction
+    and gap.span.start <= gap.span.end
+    and is_between_its_ends(throw.floor, load, throw.after_stop, gap)
+    and gap.face.start == max(start_of(load[a], side), start_of(load[b], side))
+    and gap.face.end == min(end_of(load[a], side), end_of(load[b], side))
+}
+
+// How much a gap can close.
+spec fn play(gap: Gap, braced: [Gap]) -> Int {
+  if braced.has(gap) { 0 } else { gap.span.end - gap.span.start }
+}
+
+// Whether each pallet could move by its own amount, with no gap closing by more than its play.
+spec fn can_move(throw: Throw, braced: [Gap], moves: [Int]) -> Bool {
+  every gap: Gap {
+    if is_gap(throw, gap) {
+      moved(moves, throw.way.pusher(gap)) - moved(moves, throw.way.pushed(gap)) <= play(gap, braced)
+    }
+  }
+}
+
+spec fn moved(moves: [Int], end: Size?) -> Int {
+  if end is some(at) { moves.get(at) else 0 } else { 0 }
+}
+
+// Whether no pallet goes too far, however they all move.
+spec fn is_secure(truck: Truck, load: [Placed], after_stop: Int, way: Way, braced: [Gap]) -> Bool {
+  opaque
+  every moves: List<Int> {
+    if can_move(Throw { floor: truck.floor, load, after_stop, way }, braced, moves) {
+      every at in 0..load.size {
+        if is_aboard(load, after_stop, at) { moved(moves, at) <= truck.max_gap_mm }
+      }
+    }
+  }
+}
+
 // How far a block can go, and how the line that stops it begins.
 data Travel {
   mm: Int,
@@ -13,34 +76,59 @@ data Travel {
 
 // Adds braces until no pallet can go too far in any of the four ways.
 fn brace_narrow_gaps(truck: Truck, load: [Placed], after_stop: Int, edit braced: List<Gap>) {
+  proved require stowage.is_well_stowed(truck.floor, load)
   claim braced.starts_with(old braced)
+  claim every way: Way { is_secure(truck, load, after_stop, way, braced) }
 
-  for direction in Direction.all {
-    for is_onward in [false, true] {
-      brace_lines(truck, load, after_stop, Way { direction, is_onward }, edit braced)
-    }
+  for done, way in ways {
+    invariant every i in 0..done { is_secure(truck, load, after_stop, ways[i], braced) }
+
+    spec earlier = braced
+    brace_lines(truck, load, after_stop, way, edit braced)
+    proof stays_secure(truck, load, after_stop, earlier, braced)
   }
 }
 
 // Works back from the wall, so a block's travel is known before those of any that could push it.
 fn brace_lines(truck: Truck, load: [Placed], after_stop: Int, way: Way, edit braced: List<Gap>) {
+  proved require stowage.is_well_stowed(truck.floor, load)
   claim braced.starts_with(old braced)
+  claim is_secure(truck, load, after_stop, way, braced)
 
-  blocks = blocks_aboard(load, after_stop, way.direction)
-    .sorted_by(one => if way.is_onward { -one.span.start } else { one.span.end })
+  spec throw = Throw { floor: truck.floor, load, after_stop, way }
+  blocks = blocks_from_wall(load, after_stop, way)
+  proof blocks_are_in_order(throw, blocks)
 
   var travels = List<Travel>()
   while travels.size < blocks.size {
+    invariant are_travels(throw.floor, way, blocks, travels, braced)
+    invariant every travel in travels { travel.mm <= truck.max_gap_mm }
+    invariant braced.starts_with(old braced)
+
     travel = next_travel(truck.floor, way, blocks, travels, braced)
     travels.push(travel)
     if travel.mm <= truck.max_gap_mm { continue }
 
     at = widest_in_last_line(travels, braced)
+    proof earlier_travels_stand(throw, blocks, travels, braced, at)
     braced.push(travels[at].gap)
 
     // That block has less room now, and so may any after it.
     travels.truncate(at)
   }
+
+  proof travels_secure(truck, load, after_stop, way, blocks, travels, braced)
+}
+
+fn blocks_from_wall(load: [Placed], after_stop: Int, way: Way) -> List<Block> {
+  claim are_blocks_of(load, after_stop, way.direction, result)
+  claim result.all_distinct(one => one.at)
+  claim every j in 0..result.size {
+    every i in 0..j { nearness(way, result[i]) <= nearness(way, result[j]) }
+  }
+
+  blocks_aboard(load, after_stop, way.direction)
+    .sorted_by(one => if way.is_onward { -one.span.start } else { one.span.end })
 }
 
 // Returns the travel of the first block that has none yet. Of lines that stop it equally soon, it
@@ -52,25 +140,33 @@ fn next_travel(
   travels: [Travel],
   braced: [Gap],
 ) -> Travel {
+  claim is_travel(floor, way, blocks, travels, braced, result)
+
   one = blocks[travels.size]
-  own_braces = braced.filter(gap => (if way.is_onward { gap.before } else { gap.after }) == one.at)
+  own_braces = braced.filter(gap => way.pusher(gap) == one.at)
   to_wall = gap_to_wall(floor, way, one)
 
   var least = Travel { mm: open_mm(to_wall, own_braces), gap: to_wall, pushed: none }
   for at, travel in travels {
+    invariant is_reached(floor, way, blocks, travels, braced, least)
+    invariant is_least(floor, way, blocks, one, travels[..at], braced, least.mm)
+
     other = blocks[at]
     if not can_hold(one, other) { continue }
-    gap = if way.is_onward {
-      between(one, other, way.direction)
-    } else {
-      between(other, one, way.direction)
-    }
-
+    gap = gap_to(way, one, other)
     mm = open_mm(gap, own_braces) + travel.mm
     if mm <= least.mm { least = Travel { mm, gap, pushed: at } }
   }
 
   least
+}
+
+fn gap_to(way: Way, one: Block, other: Block) -> Gap {
+  if way.is_onward {
+    between(one, other, way.direction)
+  } else {
+    between(other, one, way.direction)
+  }
 }
 
 fn open_mm(gap: Gap, braced: [Gap]) -> Int {

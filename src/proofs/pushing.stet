@@ -1,0 +1,164 @@
+// Why the travels that are found among blocks are how far the pallets can go.
+part of braces
+
+spec fn nearness(way: Way, one: Block) -> Int {
+  if way.is_onward { -one.span.start } else { one.span.end }
+}
+
+// Whether the next block's travel is that of some line: its own gap, and then an earlier travel.
+spec fn is_reached(
+  floor: Floor,
+  way: Way,
+  blocks: [Block],
+  earlier: [Travel],
+  braced: [Gap],
+  travel: Travel,
+) -> Bool {
+  earlier.size < blocks.size
+    and if travel.pushed is some(at) {
+      at < earlier.size
+        and blocks_hold(blocks[earlier.size], blocks[at])
+        and travel.gap == gap_to(way, blocks[earlier.size], blocks[at])
+        and travel.mm == play(travel.gap, braced) + earlier[at].mm
+    } else {
+      travel.gap == gap_to_wall(floor, way, blocks[earlier.size])
+        and travel.mm == play(travel.gap, braced)
+    }
+}
+
+spec fn is_least(
+  floor: Floor,
+  way: Way,
+  blocks: [Block],
+  one: Block,
+  earlier: [Travel],
+  braced: [Gap],
+  mm: Int,
+) -> Bool {
+  earlier.size <= blocks.size
+    and mm <= play(gap_to_wall(floor, way, one), braced)
+    and every at, travel in earlier {
+      if blocks_hold(one, blocks[at]) {
+        mm <= play(gap_to(way, one, blocks[at]), braced) + travel.mm
+      }
+    }
+}
+
+spec fn is_travel(
+  floor: Floor,
+  way: Way,
+  blocks: [Block],
+  earlier: [Travel],
+  braced: [Gap],
+  travel: Travel,
+) -> Bool {
+  opaque
+  is_reached(floor, way, blocks, earlier, braced, travel)
+    and is_least(floor, way, blocks, blocks[earlier.size], earlier, braced, travel.mm)
+}
+
+spec fn are_travels(
+  floor: Floor,
+  way: Way,
+  blocks: [Block],
+  travels: [Travel],
+  braced: [Gap],
+) -> Bool {
+  travels.size <= blocks.size
+    and every at, travel in travels { is_travel(floor, way, blocks, travels[..at], braced, travel) }
+}
+
+// Whether the blocks are the pallets aboard, each once, and each after those that it could push.
+spec fn are_in_order(throw: Throw, blocks: [Block]) -> Bool {
+  way = throw.way
+  are_blocks_of(throw.load, throw.after_stop, way.direction, blocks) and every j in 0..blocks.size {
+    is_gap(throw, gap_to_wall(throw.floor, way, blocks[j])) and every i in 0..j {
+      blocks[i].at != blocks[j].at
+        and nearness(way, blocks[i]) <= nearness(way, blocks[j])
+        and if blocks_hold(blocks[j], blocks[i]) {
+          is_gap(throw, gap_to(way, blocks[j], blocks[i]))
+        }
+    }
+  }
+}
+
+proof fn blocks_are_in_order(throw: Throw, blocks: [Block]) {
+  require stowage.is_well_stowed(throw.floor, throw.load)
+  require are_blocks_of(throw.load, throw.after_stop, throw.way.direction, blocks)
+  require blocks.all_distinct(one => one.at)
+  require every j in 0..blocks.size {
+    every i in 0..j {
+      nearness(throw.way, blocks[i]) <= nearness(throw.way, blocks[j])
+    }
+  }
+
+  claim are_in_order(throw, blocks)
+}
+
+// A brace on one block's gap changes no travel before it.
+proof fn earlier_travels_stand(
+  throw: Throw,
+  blocks: [Block],
+  travels: [Travel],
+  braced: [Gap],
+  at: Size,
+) {
+  require are_in_order(throw, blocks), are_travels(throw.floor, throw.way, blocks, travels, braced)
+  require at < travels.size
+  claim are_travels(throw.floor, throw.way, blocks, travels[..at], braced + [travels[at].gap])
+}
+
+proof fn travel_bounds_move(
+  throw: Throw,
+  blocks: [Block],
+  travels: [Travel],
+  braced: [Gap],
+  moves: [Int],
+  at: Size,
+) {
+  require are_in_order(throw, blocks), are_travels(throw.floor, throw.way, blocks, travels, braced)
+  require can_move(throw, braced, moves), at < travels.size
+  decreases at
+  claim moved(moves, blocks[at].at) <= travels[at].mm
+
+  prove is_reached(throw.floor, throw.way, blocks, travels[..at], braced, travels[at])
+  prove is_gap(throw, travels[at].gap)
+
+  if travels[at].pushed is some(next) {
+    travel_bounds_move(throw, blocks, travels, braced, moves, next)
+  }
+}
+
+proof fn travels_secure(
+  truck: Truck,
+  load: [Placed],
+  after_stop: Int,
+  way: Way,
+  blocks: [Block],
+  travels: [Travel],
+  braced: [Gap],
+) {
+  spec throw = Throw { floor: truck.floor, load, after_stop, way }
+
+  require are_in_order(throw, blocks), are_travels(truck.floor, way, blocks, travels, braced)
+  require travels.size == blocks.size, every travel in travels { travel.mm <= truck.max_gap_mm }
+
+  claim is_secure(truck, load, after_stop, way, braced)
+
+  prove every moves: List<Int> {
+    every at in 0..blocks.size {
+      if can_move(throw, braced, moves) { moved(moves, blocks[at].at) <= truck.max_gap_mm }
+    }
+  } by {
+    travel_bounds_move(throw, blocks, travels, braced, moves, at)
+  }
+}
+
+proof fn stays_secure(truck: Truck, load: [Placed], after_stop: Int, braced: [Gap], more: [Gap]) {
+  require more.starts_with(braced)
+  claim every way: Way {
+    if is_secure(truck, load, after_stop, way, braced) {
+      is_secure(truck, load, after_stop, way, more)
+    }
+  }
+}

@@ -81,9 +81,13 @@ measured back from the inside of the trailer's front wall, to the middle of a gr
     a brace of that size is in that gap. No wide gap is found for a leg that doesn't need it.
   - On no leg can a pallet move more than `max_gap_mm` in any of those four directions, even by
     pushing others.
+  - A narrow gap is braced only if it's the widest open one in a line that stops a pallet, and the
+    braces before it still let that pallet go too far. Of equals, it's the one nearest the front
+    wall or the left wall.
   - The braces to put back at a stop are just those that lie between the door and a pallet for that
     stop, and whose ends both stay aboard.
-  - Which narrow gaps are braced, and printing the braces that were found, are only tested.
+  - Printing and shading the braces that were found, their order, and that none is listed twice for
+    a stop or while it's in, are only tested.
 - **The page.** What's printed is the page of the plan that passed the check. It names that plan's
   hole, by number and position. Its tables are given a row for each leg, with that leg's weights,
   and one for each pallet, with its id, stop, weight, position, sides and turn. Lining those rows
@@ -95,9 +99,9 @@ The proofs are about runs that finish. They don't rule out a crash.
 - Reading the files.
 - The page as a whole. A test reads the printed text back, and checks it against the truck and the
   list with its own arithmetic: that the hole and the positions give the weights, that the pallets
-  can be loaded in that order and leave at their stops, that the braces are right on every leg and
-  listed once, and the totals, the limits and the freight's center. It's run on the search's plans
-  and on randomly scattered ones.
+  can be loaded in that order and leave at their stops, that a crew which follows the list of
+  braces leaves nothing loose and fits none for nothing, and the totals, the limits and the freight's
+  center. It's run on the search's plans, and on randomly scattered or crowded ones.
 - The diagram, on a few plans, and that its labels are always whole.
 - That the search finds a plan where there is one. It's tried on loads that were built around a
   known plan, in rows or in lanes, with 5 kg and no floor to spare. It may miss one, most often where
@@ -109,5 +113,6 @@ The proofs are about runs that finish. They don't rule out a crash.
 ## The code
 `search` proposes loading orders, which `moves` varies, `rows` lays out, and `judge` scores against
 the `windows` that the axles allow. `plan` accepts the best only if it keeps the rules of `stowage`
-and `axles`. `report` prints it, with `diagram` and `braces`. The lemmas are in src/proofs/, and
+and `axles`. `report` prints it, with `diagram` and `braces`. That has two parts: `pushing` adds up
+narrow gaps, and `crew` says what the list of braces has to do. The lemmas are in src/proofs/, and
 src/page.tests is the test's reader of the printed page.

@@ -60,6 +60,8 @@ spec fn is_right(truck: Truck, load: [Placed], earlier: [Gap], opening: Opening)
     and (every gap in opening.wide { is_needed(truck, load, stop, gap) })
     // Nor can one go too far by pushing others.
     and (every way: Way { is_secure(truck, load, stop, way, fitted) })
+    // A narrow gap is braced only in a line whose gaps add up to too much.
+    and are_called_for(truck, load, stop, fitted, fitted.size - opening.narrow.size)
     // The braces to put back are just those that came out, and still have both their ends.
     and every gap: Gap {
       opening.put_back.has(gap)

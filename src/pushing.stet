@@ -20,7 +20,7 @@ fn Way.pushed(self, gap: Gap) -> Size? {
   if @is_onward { gap.after } else { gap.before }
 }
 
-// The spec functions from here to `is_secure` say how far pallets can go, in terms of the pallets.
+// The spec functions from here to `are_called_for` give the rule in terms of the pallets.
 spec data Throw { floor: Floor, load: List<Placed>, after_stop: Int, way: Way }
 
 // Whether a gap runs from a pallet to a wall or to a pallet that would hold it, and is as broad as
@@ -67,6 +67,64 @@ spec fn is_secure(truck: Truck, load: [Placed], after_stop: Int, way: Way, brace
   }
 }
 
+// Whether gaps lead from a pallet to the wall, each from the pallet that the one before pushes.
+spec fn is_line(throw: Throw, from: Size?, line: [Gap]) -> Bool {
+  gap = line.first() else return from is none
+  is_gap(throw, gap)
+    and throw.way.pusher(gap) == from
+    and is_line(throw, throw.way.pushed(gap), line[1..])
+}
+
+// How far a line's first pallet goes before the line is tight.
+spec fn slack(line: [Gap], braced: [Gap]) -> Int { line.sum(gap => play(gap, braced)) }
+
+// Whether a line stops its first pallet as soon as any does, and still lets it go too far.
+spec fn is_too_slack(throw: Throw, max_gap_mm: Int, braced: [Gap], line: [Gap]) -> Bool {
+  first = line.first() else return false
+  from = throw.way.pusher(first)
+  is_line(throw, from, line) and slack(line, braced) > max_gap_mm and every other: [Gap] {
+    if is_line(throw, from, other) { slack(other, braced) >= slack(line, braced) }
+  }
+}
+
+// Whether one gap has more play than another, or as much and is no further from the near wall.
+spec fn outranks(gap: Gap, other: Gap, braced: [Gap]) -> Bool {
+  play(gap, braced) > play(other, braced)
+    or (play(gap, braced) == play(other, braced) and gap.span.start <= other.span.start)
+}
+
+spec data Line { way: Way, gaps: List<Gap> }
+
+spec fn is_called_for(
+  truck: Truck,
+  load: [Placed],
+  after_stop: Int,
+  braced: [Gap],
+  gap: Gap,
+) -> Bool {
+  opaque
+  any line: Line {
+    throw = Throw { floor: truck.floor, load, after_stop, way: line.way }
+    is_too_slack(throw, truck.max_gap_mm, braced, line.gaps)
+      and line.gaps.has(gap)
+      and every other in line.gaps { outranks(gap, other, braced) }
+  }
+}
+
+// Whether each brace from `first` on is in the widest open gap of a line that the braces before it
+// leave too slack.
+spec fn are_called_for(
+  truck: Truck,
+  load: [Placed],
+  after_stop: Int,
+  braced: [Gap],
+  first: Int,
+) -> Bool {
+  every at, gap in braced {
+    if at >= first { is_called_for(truck, load, after_stop, braced[..at], gap) }
+  }
+}
+
 // How far a block can go, and how the line that stops it begins.
 data Travel {
   mm: Int,
@@ -78,9 +136,11 @@ data Travel {
 fn brace_narrow_gaps(truck: Truck, load: [Placed], after_stop: Int, edit braced: List<Gap>) {
   proved require stowage.is_well_stowed(truck.floor, load)
   claim braced.starts_with(old braced)
+  claim are_called_for(truck, load, after_stop, braced, (old braced).size)
   claim every way: Way { is_secure(truck, load, after_stop, way, braced) }
 
   for done, way in ways {
+    invariant are_called_for(truck, load, after_stop, braced, (old braced).size)
     invariant every i in 0..done { is_secure(truck, load, after_stop, ways[i], braced) }
 
     spec earlier = braced
@@ -93,6 +153,7 @@ fn brace_narrow_gaps(truck: Truck, load: [Placed], after_stop: Int, edit braced:
 fn brace_lines(truck: Truck, load: [Placed], after_stop: Int, way: Way, edit braced: List<Gap>) {
   proved require stowage.is_well_stowed(truck.floor, load)
   claim braced.starts_with(old braced)
+  claim are_called_for(truck, load, after_stop, braced, (old braced).size)
   claim is_secure(truck, load, after_stop, way, braced)
 
   spec throw = Throw { floor: truck.floor, load, after_stop, way }
@@ -104,12 +165,23 @@ fn brace_lines(truck: Truck, load: [Placed], after_stop: Int, way: Way, edit bra
     invariant are_travels(throw.floor, way, blocks, travels, braced)
     invariant every travel in travels { travel.mm <= truck.max_gap_mm }
     invariant braced.starts_with(old braced)
+    invariant are_called_for(truck, load, after_stop, braced, (old braced).size)
 
     travel = next_travel(truck.floor, way, blocks, travels, braced)
     travels.push(travel)
     if travel.mm <= truck.max_gap_mm { continue }
 
     at = widest_in_last_line(travels, braced)
+    proof widest_is_called_for(
+      truck,
+      load,
+      after_stop,
+      way,
+      blocks,
+      travels,
+      braced,
+      travels[at].gap,
+    )
     proof earlier_travels_stand(throw, blocks, travels, braced, at)
     braced.push(travels[at].gap)
 
@@ -176,8 +248,21 @@ fn open_mm(gap: Gap, braced: [Gap]) -> Int {
 // Follows the line that stops the last block, and returns the block that has its widest open gap.
 // Of equals, it takes the gap that's nearest the front wall or the left wall.
 fn widest_in_last_line(travels: [Travel], braced: [Gap]) -> Size {
+  proved require travels.size > 0 and lead_to_the_wall(travels)
+  spec line = line_of(travels, travels.size - 1)
+  claim result < travels.size and line.has(travels[result].gap)
+  claim every gap in line { outranks(travels[result].gap, gap, braced) }
+
   var at = travels.size - 1, widest = at
   while travels[at].pushed is some(next) {
+    invariant 0 <= at < travels.size and 0 <= widest < travels.size
+    invariant line.has(travels[widest].gap)
+      and outranks(travels[widest].gap, travels[at].gap, braced)
+    invariant every gap in line_of(travels, at) { line.has(gap) }
+    invariant every gap in line {
+      outranks(travels[widest].gap, gap, braced) or line_of(travels, at).has(gap)
+    }
+
     at = next
     if rank(travels[at].gap, braced) > rank(travels[widest].gap, braced) { widest = at }
   }

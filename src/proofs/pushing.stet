@@ -101,10 +101,10 @@ proof fn earlier_travels_stand(
   blocks: [Block],
   travels: [Travel],
   braced: [Gap],
-  at: Size,
+  at: Int,
 ) {
   require are_in_order(throw, blocks), are_travels(throw.floor, throw.way, blocks, travels, braced)
-  require at < travels.size
+  require 0 <= at < travels.size
   claim are_travels(throw.floor, throw.way, blocks, travels[..at], braced + [travels[at].gap])
 }
 
@@ -114,10 +114,10 @@ proof fn travel_bounds_move(
   travels: [Travel],
   braced: [Gap],
   moves: [Int],
-  at: Size,
+  at: Int,
 ) {
   require are_in_order(throw, blocks), are_travels(throw.floor, throw.way, blocks, travels, braced)
-  require can_move(throw, braced, moves), at < travels.size
+  require can_move(throw, braced, moves), 0 <= at < travels.size
   decreases at
   claim moved(moves, blocks[at].at) <= travels[at].mm
 
@@ -161,4 +161,131 @@ proof fn stays_secure(truck: Truck, load: [Placed], after_stop: Int, braced: [Ga
       is_secure(truck, load, after_stop, way, more)
     }
   }
+}
+
+spec fn lead_to_the_wall(travels: [Travel]) -> Bool {
+  every at, travel in travels {
+    if travel.pushed is some(next) { next < at }
+  }
+}
+
+spec fn line_of(travels: [Travel], at: Int) -> [Gap] {
+  decreases at
+
+  travel = travels.get(at) else return []
+  [travel.gap] + if travel.pushed is some(next) and next < at { line_of(travels, next) } else { [] }
+}
+
+proof fn travel_is_a_line(
+  throw: Throw,
+  blocks: [Block],
+  travels: [Travel],
+  braced: [Gap],
+  at: Int,
+) {
+  require are_in_order(throw, blocks), are_travels(throw.floor, throw.way, blocks, travels, braced)
+  require 0 <= at < travels.size
+  decreases at
+  claim is_line(throw, blocks[at].at, line_of(travels, at))
+  claim slack(line_of(travels, at), braced) == travels[at].mm
+
+  prove is_reached(throw.floor, throw.way, blocks, travels[..at], braced, travels[at])
+  prove is_gap(throw, travels[at].gap)
+
+  if travels[at].pushed is some(next) { travel_is_a_line(throw, blocks, travels, braced, next) }
+}
+
+// Returns where the block that's beyond a gap is. It comes before the one that pushes it.
+spec fn position_of(blocks: [Block], end: Size?) -> Int {
+  blocks.find_where(one => end == one.at) else 0
+}
+
+proof fn gap_is_tried(throw: Throw, blocks: [Block], at: Int, gap: Gap) {
+  require are_in_order(throw, blocks), 0 <= at < blocks.size
+  require is_gap(throw, gap), throw.way.pusher(gap) == blocks[at].at
+
+  spec next = position_of(blocks, throw.way.pushed(gap))
+  claim if throw.way.pushed(gap) is some(pushed) {
+    0 <= next < at
+      and blocks[next].at == pushed
+      and blocks_hold(blocks[at], blocks[next])
+      and gap == gap_to(throw.way, blocks[at], blocks[next])
+  } else {
+    gap == gap_to_wall(throw.floor, throw.way, blocks[at])
+  }
+}
+
+proof fn no_line_is_tighter(
+  throw: Throw,
+  blocks: [Block],
+  travels: [Travel],
+  braced: [Gap],
+  at: Int,
+  line: [Gap],
+) {
+  require are_in_order(throw, blocks), are_travels(throw.floor, throw.way, blocks, travels, braced)
+  require 0 <= at < travels.size, is_line(throw, blocks[at].at, line)
+  decreases at
+  claim slack(line, braced) >= travels[at].mm
+
+  prove is_least(throw.floor, throw.way, blocks, blocks[at], travels[..at], braced, travels[at].mm)
+
+  gap_is_tried(throw, blocks, at, line[0])
+  prove slack(line, braced) == play(line[0], braced) + slack(line[1..], braced)
+  if throw.way.pushed(line[0]) is not none {
+    no_line_is_tighter(
+      throw,
+      blocks,
+      travels,
+      braced,
+      position_of(blocks, throw.way.pushed(line[0])),
+      line[1..],
+    )
+  }
+}
+
+proof fn widest_is_called_for(
+  truck: Truck,
+  load: [Placed],
+  after_stop: Int,
+  way: Way,
+  blocks: [Block],
+  travels: [Travel],
+  braced: [Gap],
+  gap: Gap,
+) {
+  spec throw = Throw { floor: truck.floor, load, after_stop, way }
+  spec last = travels.size - 1
+  spec line = line_of(travels, last)
+
+  require are_in_order(throw, blocks), are_travels(truck.floor, way, blocks, travels, braced)
+  require last >= 0, travels[last].mm > truck.max_gap_mm
+  require line.has(gap), every other in line { outranks(gap, other, braced) }
+
+  claim is_called_for(truck, load, after_stop, braced, gap)
+
+  travel_is_a_line(throw, blocks, travels, braced, last)
+  prove every other: [Gap] {
+    if is_line(throw, blocks[last].at, other) { slack(other, braced) >= travels[last].mm }
+  } by {
+    no_line_is_tighter(throw, blocks, travels, braced, last, other)
+  }
+
+  line_calls_for(truck, load, after_stop, braced, gap, Line { way, gaps: line })
+}
+
+proof fn line_calls_for(
+  truck: Truck,
+  load: [Placed],
+  after_stop: Int,
+  braced: [Gap],
+  gap: Gap,
+  line: Line,
+) {
+  spec throw = Throw { floor: truck.floor, load, after_stop, way: line.way }
+
+  require is_too_slack(throw, truck.max_gap_mm, braced, line.gaps)
+  require line.gaps.has(gap), every other in line.gaps { outranks(gap, other, braced) }
+
+  claim is_called_for(truck, load, after_stop, braced, gap)
 }

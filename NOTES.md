@@ -1,24 +1,7 @@
 # Notes
 
 ## Open questions about the spec
-- **Is a limit for one axle or for a group?** Here it's for a group, as a scale and the law have it:
-  steer, drive and trailer. The axles of a group are taken to share its weight equally.
-- **May the rear axles slide between stops?** Here they may not. One hole serves the whole trip,
-  including the empty leg after the last delivery.
-- **May a pallet be steered around other freight on its way out?** Here it may not. It needs a
-  straight path to the door, and the door is taken to be as wide as the floor.
-- **Which gaps need braces?** The spec gives no size. Here it's any gap over 100 mm, unless the
-  truck's file gives another.
-- **Is there a limit on weight to one side?** The spec gives none. The search prefers an even load,
-  and the plan says how far off center each leg is, but no plan is refused for it. Two 10,000 kg
-  crates that stand abreast for different stops leave one 650 mm off center.
-- **Can any pallet hold any other?** Here it can, whatever they weigh, if they meet along a fifth of
-  the shorter one's side. So a 20 kg carton, with a brace behind it, counts as holding 3,000 kg.
-- **May freight behind the rear axles lift the tractor?** Here it may, down to each group's `min_kg`,
-  which is 0 unless it's given. With none, a plan may leave 1,800 kg on drive axles that carry
-  5,600 kg empty. The alternative is to require `min_kg` for the steer and drive axles.
-- **Should a hole beyond the end of the floor be refused?** Here it's accepted, so a mistyped one may
-  be chosen.
+None.
 
 ## Rules that must always hold
 1. Every pallet that I listed is in the plan once, wholly on the floor, and overlaps no other.
@@ -36,6 +19,11 @@
 11. Every brace that comes out for a delivery, and whose ends stay aboard, is listed to be put back.
 
 ## Other rules that a user would notice
+- A limit is for a group of axles, as a scale and the law have it. A group's axles are taken to share
+  its weight equally.
+- One hole serves the whole trip, including the empty leg after the last delivery. A hole beyond the
+  end of the floor is accepted, since a container's chassis can have one.
+- A pallet leaves by a straight path, and the door is taken to be as wide as the floor.
 - Pallets aren't stacked, and may touch each other and the walls. Add any clearance to their sizes.
 - An axle may be exactly at a limit. A group with no `min_kg` only has to stay at 0 or above.
 - Among legal plans, the search prefers few and short gaps, rows that reach both walls, an even load,
@@ -45,7 +33,7 @@
 - A row stands at a wall, at both or in the middle. It's put anywhere else, as for a lane between two
   others, only if no plan is found without that.
 - The space behind the last pallets counts as a gap, and so does what a delivery opens up. Each gap is
-  listed on the leg where it first appears, and the diagram shows those at departure.
+  listed on the leg that first needs its brace, and the diagram shows those at departure.
 - A pallet that slides pushes each one that would hold it, until any line of them is tight against a
   wall or the door. A braced gap counts as closed while both its ends are aboard. While a pallet can
   go more than `max_gap_mm`, the widest open gap in the line that stops it is braced, and of equals

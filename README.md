@@ -33,6 +33,15 @@ the loading order. A usual load takes under a second, and the same files always 
 | 3 | No plan was found, though one may exist. The message says how near it came, and `--effort 10` searches ten times as long. |
 | 4 | The plan couldn't be written. |
 
+## What it leaves to you
+- **Any pallet is taken to hold any other,** since a weight doesn't tell its strength. A 20 kg carton
+  with a brace behind it counts as holding 3,000 kg, so check that light freight can take the push.
+- **An axle has no least weight unless you give `min_kg`.** Freight behind the rear axles lifts the
+  tractor, and a plan may leave 1,800 kg on drive axles that carry 5,600 kg empty. Give `min_kg` for
+  the steer and drive axles.
+- **There's no limit on weight to one side.** The search prefers an even load, but refuses no plan for
+  it, and 10,000 kg may ride 650 mm off center. Read "Freight's center" for every leg.
+
 ## The files
 Lengths are whole millimeters, up to 100,000, and weights are whole kilograms, up to 1,000,000.
 

@@ -171,10 +171,6 @@ pub fn on_trip(plan: Plan) -> List<Opening> {
   var openings = List<Opening>(), braced = List<Gap>()
   for done, leg in plan.legs.first_items(plan.legs.size - 1) {
     invariant openings.size == done and braced == in_place(plan.load, openings)
-    invariant every at, opening in openings {
-      opening.after_stop == legs[at].after_stop
-        and is_right(plan.truck, plan.load, in_place(plan.load, openings[..at]), opening)
-    }
 
     openings.push(start_leg(plan.truck, plan.load, leg.after_stop, edit braced))
   }

@@ -140,7 +140,6 @@ fn brace_narrow_gaps(truck: Truck, load: [Placed], after_stop: Int, edit braced:
   claim every way: Way { is_secure(truck, load, after_stop, way, braced) }
 
   for done, way in ways {
-    invariant are_called_for(truck, load, after_stop, braced, (old braced).size)
     invariant every i in 0..done { is_secure(truck, load, after_stop, ways[i], braced) }
 
     spec earlier = braced
@@ -162,10 +161,9 @@ fn brace_lines(truck: Truck, load: [Placed], after_stop: Int, way: Way, edit bra
 
   var travels = List<Travel>()
   while travels.size < blocks.size {
+    // Each travel so far is exact for the braces so far, and is within the limit.
     invariant are_travels(throw.floor, way, blocks, travels, braced)
     invariant every travel in travels { travel.mm <= truck.max_gap_mm }
-    invariant braced.starts_with(old braced)
-    invariant are_called_for(truck, load, after_stop, braced, (old braced).size)
 
     travel = next_travel(truck.floor, way, blocks, travels, braced)
     travels.push(travel)
@@ -255,7 +253,6 @@ fn widest_in_last_line(travels: [Travel], braced: [Gap]) -> Size {
 
   var at = travels.size - 1, widest = at
   while travels[at].pushed is some(next) {
-    invariant 0 <= at < travels.size and 0 <= widest < travels.size
     invariant line.has(travels[widest].gap)
       and outranks(travels[widest].gap, travels[at].gap, braced)
     invariant every gap in line_of(travels, at) { line.has(gap) }

@@ -121,9 +121,6 @@ proof fn travel_bounds_move(
   decreases at
   claim moved(moves, blocks[at].at) <= travels[at].mm
 
-  prove is_reached(throw.floor, throw.way, blocks, travels[..at], braced, travels[at])
-  prove is_gap(throw, travels[at].gap)
-
   if travels[at].pushed is some(next) {
     travel_bounds_move(throw, blocks, travels, braced, moves, next)
   }
@@ -190,7 +187,6 @@ proof fn travel_is_a_line(
   claim slack(line_of(travels, at), braced) == travels[at].mm
 
   prove is_reached(throw.floor, throw.way, blocks, travels[..at], braced, travels[at])
-  prove is_gap(throw, travels[at].gap)
 
   if travels[at].pushed is some(next) { travel_is_a_line(throw, blocks, travels, braced, next) }
 }
@@ -231,7 +227,6 @@ proof fn no_line_is_tighter(
   prove is_least(throw.floor, throw.way, blocks, blocks[at], travels[..at], braced, travels[at].mm)
 
   gap_is_tried(throw, blocks, at, line[0])
-  prove slack(line, braced) == play(line[0], braced) + slack(line[1..], braced)
   if throw.way.pushed(line[0]) is not none {
     no_line_is_tighter(
       throw,

@@ -22,6 +22,16 @@ awk -v header=$header 'BEGIN {
 "$PROGRAM" "$(dirname "$0")/../examples/truck.json" many.csv > out
 expect_plan 1000 21
 
+# Uneven sizes leave many narrow gaps, and with a stop each, they're added up on 1,000 legs.
+awk -v header=$header 'BEGIN {
+  print header
+  for (i = 0; i < 1000; i++) print "P" i "," 120 + i * 13 % 70 "," 120 + i * 7 % 60 ",10," 1 + i
+}' > uneven.csv
+"$PROGRAM" "$(dirname "$0")/../examples/truck.json" uneven.csv > out
+expect_plan 1000 1001
+grep -qF '(narrow gaps add up)' out
+grep -qF '(put back)' out
+
 cat > huge.json <<'JSON'
 {
   "floor": { "length_mm": 100000, "width_mm": 100000 },

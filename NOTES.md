@@ -4,7 +4,8 @@
 None.
 
 ## Rules that must always hold
-1. Every pallet that I listed is in the plan once, wholly on the floor, and overlaps no other.
+1. Every pallet that I listed is in the plan once, wholly on the floor, and overlaps no other. With
+   `--fill`, it's either in the plan or left behind, once, and the plan keeps all of these rules.
 2. No pallet is blocked from the rear door by freight for a later stop.
 3. No axle is outside its limits, at departure or after any delivery, and nor is the whole vehicle.
 4. The axle weights that I'm shown add up to the vehicle's total, to the kilogram, and each is less
@@ -17,6 +18,9 @@ None.
    even by pushing others.
 10. A narrow gap is braced only in a line whose gaps add up to too much.
 11. Every brace that comes out for a delivery, and whose ends stay aboard, is listed to be put back.
+12. No order is split, and no `must` order is left behind.
+13. An order waits only if it gets no plan together with the final load, and is called impossible
+    only if that is.
 
 ## Other rules that a user would notice
 - A limit is for a group of axles, as a scale and the law have it. A group's axles are taken to share
@@ -55,3 +59,11 @@ None.
   with no pallets.
 - The CSV's columns may be in any order and any case, and be separated by commas, semicolons, tabs
   or bars. A line that has only spaces and separators is skipped, even above the header.
+- An order's name is matched exactly, as an id is, so `so-1` isn't `SO-1`. A pallet with no order
+  doesn't join an order that's named like its id.
+- A priority's number is digits, with or without a `+`, and may be as large as a stop's.
+- If every order is `must` and there's no plan, the refusal still begins "for just the orders that
+  must go".
+- `--rest` copies the header and the waiting lines as I wrote them, with my byte-order mark and line
+  endings, but no blank lines. A link to an input file counts as that file.
+- The `--rest` file is replaced only once the page is printed, so a lost page leaves it untouched.

@@ -11,7 +11,8 @@ import ./windows { Impossible }
 // Positions pallets in a trailer so that every axle is within its limits on every leg.
 data Options {
   truck: cli.File,     // the truck's geometry, empty weights and limits, as JSON
-  pallets: cli.File,   // CSV with id, length_mm, width_mm, weight_kg, stop and optionally can_turn
+  pallets: cli.File,   // CSV with id, length_mm, width_mm, weight_kg, stop and optionally
+                       // can_turn, order and priority
   effort: Effort = 1,  // search N times as long
 }
 

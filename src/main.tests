@@ -345,3 +345,16 @@ test "damaged input gets a plan or a reason, and never a crash" (
     }
   })
 }
+
+test "orders and priorities are checked, but don't change the plan for a whole list"
+    with scenarios {
+  with_examples(() => {
+    columns = header.replace("\n", ",order,priority\n")
+    write_file("orders", columns + "A,1200,1000,500,1,,SO-1,2\nB,1200,800,900,2,,,must\n")
+    expect run_command("truck orders") == run_on("A,1200,1000,500,1,\nB,1200,800,900,2,\n")
+
+    write_file("orders", columns + "A,1200,1000,500,1,,,1\nB,1200,1000,500,1,,,0\n")
+    expect run_command("truck orders")
+      == refusal(2, `orders: line 3: priority must be "must", a whole number from 1, or blank`)
+  })
+}

@@ -4,6 +4,8 @@ import ./truck { Length, heaviest_kg }
 
 pub type Weight = Int where 1 <= it <= heaviest_kg
 pub type Stop = Int where it >= 1  // The lowest number is delivered first.
+pub type Rank = Int where it >= 1  // The lowest number is the most urgent.
+pub type Priority = must | number(Rank) | blank
 
 pub data Pallet {
   id: Text,
@@ -12,6 +14,8 @@ pub data Pallet {
   weight_kg: Weight,
   stop: Stop,
   can_turn: Bool = true,
+  order_name: Text = "",  // If this is blank, the pallet is an order of its own.
+  priority: Priority = :blank,
 }
 
 // Returns the stops in the order that they're made.
@@ -44,14 +48,28 @@ data Line {
   weight_kg: Weight,
   stop: Stop,
   can_turn: Text = "",
+  order: OrderName = "",
+  priority: Text = "",
 }
 
 Line is csv.Csv
 
 type Id = Text
-  where not it.is_empty(), "can't be blank",
-    not it.chars.any(c => c.is_unsafe_to_print() or c is '\n' | '\t'),
-    "can't have a control character"
+  where not it.is_empty(), "can't be blank", is_printable(it), "can't have a control character"
+
+type OrderName = Text where is_printable(it), "can't have a control character"
+
+fn is_printable(name: Str) -> Bool {
+  not name.chars.any(c => c.is_unsafe_to_print() or c is '\n' | '\t')
+}
+
+fn parse_priority(cell: Str) -> Priority? {
+  match cell.lower_ascii() {
+    "must" => :must
+    "" => :blank
+    else => :number(try Rank.of(try cell.to_int()))
+  }
+}
 
 pub data BadList { message: Text }
 
@@ -79,10 +97,11 @@ pub fn parse(source: Str) -> List<Pallet> {
     fail BadList { message: "unknown column \"{name}\": the columns are {known.join(", ")}" }
   }
 
+  options = csv.RecordOptions { allow_missing: ["can_turn", "order", "priority"], trim_cells: true }
   var pallets = List<Pallet>(), ids = Set<Text>()
   while reader.next() {
     if reader.row.all(cell => cell.is_blank()) { continue }
-    line = reader.decode<Line>(csv.RecordOptions { allow_missing: ["can_turn"], trim_cells: true })
+    line = reader.decode<Line>(options)
     if ids.has(line.id) {
       fail BadList { message: "line {reader.line}: {line.id} is listed twice" }
     }
@@ -95,8 +114,21 @@ pub fn parse(source: Str) -> List<Pallet> {
       else => fail BadList { message: "line {reader.line}: can_turn must be yes or no" }
     }
 
-    Line { id, length_mm, width_mm, weight_kg, stop, .. } = take line
-    pallets.push(Pallet { id, length_mm, width_mm, weight_kg, stop, can_turn })
+    priority = parse_priority(line.priority) else fail BadList {
+      message: "line {reader.line}: priority must be \"must\", a whole number from 1, or blank",
+    }
+
+    Line { id, length_mm, width_mm, weight_kg, stop, order: order_name, .. } = take line
+    pallets.push(Pallet {
+      id,
+      length_mm,
+      width_mm,
+      weight_kg,
+      stop,
+      can_turn,
+      order_name,
+      priority,
+    })
   }
 
   if pallets.is_empty() { fail BadList { message: "no pallets are listed" } }

@@ -84,3 +84,26 @@ test "an empty list is refused" { expect refusal(each("", header)) == "no pallet
 test "stops are made in rising order, and their numbers may skip" {
   expect stops(parse("{header}A,1,1,1,30,\nB,1,1,1,5,\nC,1,1,1,30,\n")) == [5, 30]
 }
+
+const order_header = "id,length_mm,width_mm,weight_kg,stop,Order,PRIORITY\n"
+
+test "an order is read like an id, and a priority is must, a number or blank" {
+  lines =
+    "A,1,1,1,1, SO 1 ,Must\nB,1,1,1,1,so 1, 007 \nC,1,1,1,1, , \nD,1,1,1,1,,9223372036854775807"
+  listed = parse(order_header + lines)
+  expect listed.map(pallet => pallet.order_name) == ["SO 1", "so 1", "", ""]
+  expect listed.map(pallet => pallet.priority)
+    == [:must, :number(7), :blank, :number(Int.max_value())]
+}
+
+test "any other priority is refused, with its line" {
+  bad = each("0", "-1", "1.5", "1 2", "high", "must!", "\"1\n\"")
+  expect refusal("{order_header}A,1,1,1,1,,1\nB,1,1,1,1,,{bad}\n")
+    == `line 3: priority must be "must", a whole number from 1, or blank`
+}
+
+test "an order's name can't have a control character" {
+  bad = each("\u{1b}[2J", "S\tO", "\"S\nO\"")
+  expect refusal("{order_header}A,1,1,1,1,,\nB,1,1,1,1,{bad},\n")
+    == "order: can't have a control character, on line 3"
+}

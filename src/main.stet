@@ -1,11 +1,12 @@
-// axleplan TRUCK PALLETS [--effort N]
+// axleplan TRUCK PALLETS [--effort N] [--fill]
 import cli
 import io
 import system
-import ./pallets
+import ./fill
+import ./pallets { Pallet }
 import ./report
-import ./search { Effort, NotFound }
-import ./truck
+import ./search { Effort, Refusal }
+import ./truck { Truck }
 import ./windows { Impossible }
 
 // Positions pallets in a trailer so that every axle is within its limits on every leg.
@@ -14,6 +15,7 @@ data Options {
   pallets: cli.File,   // CSV with id, length_mm, width_mm, weight_kg, stop and optionally
                        // can_turn, order and priority
   effort: Effort = 1,  // search N times as long
+  fill: Bool,          // load the most urgent orders that fit, and list those that wait
 }
 
 Options is cli.Cli { truck as "TRUCK", pallets as "PALLETS" }
@@ -38,35 +40,68 @@ fn read<T: Owned, E: Shown>(file: cli.File, parse: fn(Str) -> T fails E) -> T {
   }
 }
 
+fn refused(reason: Refusal, preface: Str = "") -> Failure {
+  exit: Exit = match reason {
+    :impossible(_) => :impossible
+    :not_found(_) => :not_found
+  }
+
+  Failure { exit, message: preface + report.of_refusal(reason) }
+}
+
+fn print_page(page: Str) {
+  io.with_stdout(print => print(page)) catch e {
+    fail Failure { exit: :output_lost, message: "the output is incomplete: {e}" }
+  }
+}
+
+fn load_everything(vehicle: Truck, listed: [Pallet], effort: Effort) {
+  match search.outcome(vehicle, listed, effort) {
+    :found(plan) => print_page(report.of_plan(plan))
+    :refused(reason) => fail refused(reason)
+  }
+}
+
+fn load_what_fits(vehicle: Truck, listed: [Pallet], effort: Effort) {
+  choice = fill.choose(vehicle, listed, effort) catch e {
+    fail refused(
+      e.reason,
+      if e.has_must_orders { "for just the orders that must go, " } else { "" },
+    )
+  }
+
+  print_page(report.of_choice(choice))
+}
+
 fn run(options: Options) {
   claim before search.find_plan(_, _, effort) { effort == options.effort }
   claim before search.find_plan(given_truck, given_pallets, _) {
     (any truck.parse(_) returned parsed { parsed == given_truck })
-      and any pallets.parse(_) returned parsed { parsed == given_pallets }
+      and (options.fill or any pallets.parse(_) returned parsed { parsed == given_pallets })
   }
 
   // What's printed is the page of the plan that was found, and nothing else.
-  claim if succeeds {
+  claim if succeeds and not options.fill {
     any search.find_plan(_, _, _) returned plan { io.printed() == report.of_plan(plan) }
   }
 
   vehicle = read(options.truck, text => truck.parse(text))
   listed = read(options.pallets, text => pallets.parse(text))
-  plan = search.find_plan(vehicle, listed, options.effort) catch e {
-    fail match e {
-      Impossible(reason) => Failure { exit: :impossible, message: report.of_impossible(reason) }
-      NotFound(reason) => Failure { exit: :not_found, message: report.of_not_found(reason) }
-    }
-  }
-
-  io.with_stdout(print => print(report.of_plan(plan))) catch e {
-    fail Failure { exit: :output_lost, message: "the output is incomplete: {e}" }
+  if options.fill {
+    load_what_fits(vehicle, listed, options.effort)
+  } else {
+    load_everything(vehicle, listed, options.effort)
   }
 }
 
 fn main() -> u8 {
   // A search that only gave up never gets the code for an impossible load.
-  claim (result == 1) == (search.find_plan failed Impossible(_))
+  claim (result == 1)
+    == if fill.choose called {
+      fill.choose failed fill.NoLoad { reason: :impossible(_), .. }
+    } else {
+      search.find_plan failed Impossible(_)
+    }
 
   options = cli.read<Options>("axleplan") catch e { return cli.report(e) }
   run(options) catch failure {

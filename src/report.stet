@@ -3,8 +3,10 @@ import unicode { Align }
 import ./axles { Group }
 import ./braces { Gap }
 import ./diagram
+import ./fill { Choice, Waiting }
+import ./pallets { Pallet }
 import ./plan { Leg, Plan }
-import ./search { NotFound }
+import ./search { NotFound, Refusal }
 import ./stowage { Placed }
 import ./windows { Impossible }
 
@@ -176,6 +178,34 @@ fn describe(gap: Gap) -> Text {
 fn with_commas(numbers: [Int]) -> List<Text> { numbers.map(number => number.with_commas()) }
 
 fn in_kg(weight: Int) -> Text { "{weight.with_commas()} kg" }
+
+// Returns the page for the pallets that go, and then what waits.
+pub fn of_choice(choice: Choice) -> Text {
+  of_plan(choice.plan) + "\n" + left_behind(choice.waiting)
+}
+
+fn left_behind(waiting: [Waiting]) -> Text {
+  if waiting.is_empty() { return "LEFT BEHIND: none\n" }
+
+  left = waiting.flat_map(entry => entry.pallets)
+  "LEFT BEHIND: {left.size.with_noun("pallet", "pallets")}, {weight_of(left)}\n"
+    + waiting.map(entry => waiting_lines(entry)).join("")
+}
+
+fn waiting_lines(entry: Waiting) -> Text {
+  ids = entry.pallets.map(pallet => pallet.id).join(", ")
+  order = if entry.order is :named(name) { " (order {name})" } else { "" }
+  "{ids}{order}, {weight_of(entry.pallets)}\n  with it, {of_refusal(entry.reason)}\n"
+}
+
+fn weight_of(listed: [Pallet]) -> Text { in_kg(listed.sum(pallet => Int(pallet.weight_kg))) }
+
+pub fn of_refusal(refusal: Refusal) -> Text {
+  match refusal {
+    :impossible(reason) => of_impossible(reason)
+    :not_found(reason) => of_not_found(reason)
+  }
+}
 
 pub fn of_impossible(reason: Impossible) -> Text {
   "no plan is possible: " + match reason {

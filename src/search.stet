@@ -15,6 +15,9 @@ pub type Effort = Int where 1 <= it <= 1_000
 // The search gave up, though a plan may exist. This is the worst fault of its best try.
 pub type NotFound = too_long(overhang_mm: Int) | axle(after_stop: Int, group: Group, excess_kg: Int)
 
+pub type Refusal = impossible(Impossible) | not_found(NotFound)
+pub type Outcome = found(Plan) | refused(Refusal)
+
 const steps_per_round = 40_000
 const tidy_rounds = 6
 const rescue_rounds = 30
@@ -59,6 +62,20 @@ pub fn find_plan(truck: Truck, listed: [Pallet], effort: Effort = 1) -> Plan {
   if not best.score.is_legal() { fail worst_axle(truck, listed, hole_mm, load) }
 
   Plan.of(truck, listed, hole_mm, load) else panic("an order that scores as legal breaks a rule")
+}
+
+// Returns what `find_plan` says, for a caller that carries on after a refusal.
+pub fn outcome(truck: Truck, listed: [Pallet], effort: Effort) -> Outcome {
+  require listed.size > 0
+
+  found = find_plan(truck, listed, effort) catch e {
+    return :refused(match e {
+      Impossible(reason) => :impossible(reason)
+      NotFound(reason) => :not_found(reason)
+    })
+  }
+
+  :found(found)
 }
 
 fn best_attempt(truck: Truck, listed: [Pallet], effort: Effort) -> Attempt {

@@ -1,9 +1,10 @@
-// axleplan TRUCK PALLETS [--effort N] [--fill]
+// axleplan TRUCK PALLETS [--effort N] [--fill [--rest FILE]]
 import cli
 import io
 import system
 import ./fill
-import ./pallets { Pallet }
+import ./orders
+import ./pallets { Pallet, Sheet }
 import ./report
 import ./search { Effort, Refusal }
 import ./truck { Truck }
@@ -12,13 +13,15 @@ import ./windows { Impossible }
 // Positions pallets in a trailer so that every axle is within its limits on every leg.
 data Options {
   truck: cli.File,     // the truck's geometry, empty weights and limits, as JSON
-  pallets: cli.File,   // CSV with id, length_mm, width_mm, weight_kg, stop and optionally
-                       // can_turn, order and priority
+  pallets: cli.File,   // CSV: id, length_mm, width_mm, weight_kg, stop [can_turn, order, priority]
   effort: Effort = 1,  // search N times as long
   fill: Bool,          // load the most urgent orders that fit, and list those that wait
-}
+  rest: cli.File?,     // save the pallets that wait in FILE, as the next truck's list
+} where fill or rest is none, "--rest needs --fill"
 
-Options is cli.Cli { truck as "TRUCK", pallets as "PALLETS" }
+Options is cli.Cli {
+  truck as "TRUCK", pallets as "PALLETS", rest as "--rest FILE"
+}
 
 table Exit    | code: u8 {
   impossible  | 1
@@ -49,10 +52,12 @@ fn refused(reason: Refusal, preface: Str = "") -> Failure {
   Failure { exit, message: preface + report.of_refusal(reason) }
 }
 
+fn not_printed(cause: io.Error) -> Failure {
+  Failure { exit: :output_lost, message: "the output is incomplete: {cause}" }
+}
+
 fn print_page(page: Str) {
-  io.with_stdout(print => print(page)) catch e {
-    fail Failure { exit: :output_lost, message: "the output is incomplete: {e}" }
-  }
+  io.with_stdout(print => print(page)) catch e { fail not_printed(e) }
 }
 
 fn load_everything(vehicle: Truck, listed: [Pallet], effort: Effort) {
@@ -62,22 +67,49 @@ fn load_everything(vehicle: Truck, listed: [Pallet], effort: Effort) {
   }
 }
 
-fn load_what_fits(vehicle: Truck, listed: [Pallet], effort: Effort) {
-  choice = fill.choose(vehicle, listed, effort) catch e {
-    fail refused(
-      e.reason,
-      if e.has_must_orders { "for just the orders that must go, " } else { "" },
-    )
+fn load_what_fits(vehicle: Truck, sheet: Sheet, options: Options) {
+  choice = fill.choose(vehicle, sheet.pallets, options.effort) catch e {
+    preface = if e.has_must_orders { "for just the orders that must go, " } else { "" }
+    fail refused(e.reason, preface)
   }
 
-  print_page(report.of_choice(choice))
+  page = report.of_choice(choice)
+  rest = options.rest else return print_page(page)
+  waiting = Set.of(choice.waiting.map(entry => entry.order))
+
+  // The page is printed in the middle of the save. So there's no page if the file can't be opened,
+  // and the file isn't replaced if the page is lost. With `print_page`, a closed pipe would end the
+  // program before the unfinished file was removed.
+  io.save_with(rest.path(), add => {
+    add(sheet.excerpt(pallet => waiting.has(orders.of(pallet))))
+    io.write_stdout(page) catch e { fail not_printed(e) }
+  }) catch io.Error(e) {
+    fail not_saved(e)
+  }
+}
+
+fn not_saved(cause: io.Error) -> Failure {
+  Failure {
+    exit: :output_lost,
+    message: "the next truck's list can't be written: {cause.unquoted()}",
+  }
+}
+
+fn check_is_not_input(rest: cli.File, input: cli.File) {
+  is_input = io.is_same_file(rest.path(), input.path()) catch e { fail not_saved(e) }
+  if is_input {
+    fail Failure {
+      exit: :bad_input,
+      message: "--rest {rest.text()} would replace the input {input.text()}",
+    }
+  }
 }
 
 fn run(options: Options) {
   claim before search.find_plan(_, _, effort) { effort == options.effort }
   claim before search.find_plan(given_truck, given_pallets, _) {
     (any truck.parse(_) returned parsed { parsed == given_truck })
-      and (options.fill or any pallets.parse(_) returned parsed { parsed == given_pallets })
+      and (options.fill or any pallets.parse(_) returned parsed { parsed.pallets == given_pallets })
   }
 
   // What's printed is the page of the plan that was found, and nothing else.
@@ -86,11 +118,16 @@ fn run(options: Options) {
   }
 
   vehicle = read(options.truck, text => truck.parse(text))
-  listed = read(options.pallets, text => pallets.parse(text))
+  sheet = read(options.pallets, text => pallets.parse(text))
+  if options.rest is some(rest) {
+    check_is_not_input(rest, options.truck)
+    check_is_not_input(rest, options.pallets)
+  }
+
   if options.fill {
-    load_what_fits(vehicle, listed, options.effort)
+    load_what_fits(vehicle, sheet, options)
   } else {
-    load_everything(vehicle, listed, options.effort)
+    load_everything(vehicle, sheet.pallets, options.effort)
   }
 }
 

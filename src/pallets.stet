@@ -77,18 +77,46 @@ BadList is Shown {
   fn text(self) -> Text { @message }
 }
 
+const byte_order_mark = "\u{feff}"
 const filler = ascii_set(" \t,;|")
 
 // The CSV reader only skips a line with nothing on it. The lines stay, to keep their numbers.
 fn with_blank_lines_emptied(source: Str) -> Text {
-  lines = source.trim_prefix("\u{feff}").lines()
+  lines = source.trim_prefix(byte_order_mark).lines()
   lines.map(line => if line.trim_chars(filler).is_empty() { "" } else { line }).join("\n")
 }
 
+// A pallet list, with its header and its lines as they were written.
+pub type Sheet {
+  pub readonly pallets: List<Pallet>,
+  header: Text,
+  lines: List<Text>,  // One for each pallet.
+}
+
+// Returns a list that has just the pallets which pass a test.
+pub fn Sheet.excerpt(self, keeps: fn(Pallet) -> Bool) -> Text {
+  var text = @header
+  for at, pallet in @pallets {
+    if keeps(pallet) { text += @lines[at] }
+  }
+
+  text
+}
+
 // Reads a pallet list, which has a header and then a line for each pallet.
-pub fn parse(source: Str) -> List<Pallet> {
+pub fn parse(source: Str) -> Sheet {
   text = with_blank_lines_emptied(source)
   var reader = csv.named_reader(text, csv.guess_separator(text))
+
+  // A spreadsheet may need the byte-order mark to read the names. Only a heading can be more than a
+  // line long, since no cell of a pallet's may have a line break.
+  written = text.lines()
+  mark = if source.starts_with(byte_order_mark) { byte_order_mark } else { "" }
+  ending = if source.contains("\r\n") { "\r\n" } else { "\n" }
+  header_size = 1 + reader.names.sum(name => name.count("\n"))
+  top = written.find_where(line => not line.is_empty()) else written.size
+  header = mark + written[top..].first_items(header_size).join(ending) + ending
+
   reader.rename_columns(name => name.trim().lower_ascii())
 
   // A misspelled can_turn would otherwise be ignored, and its pallets turned.
@@ -98,7 +126,7 @@ pub fn parse(source: Str) -> List<Pallet> {
   }
 
   options = csv.RecordOptions { allow_missing: ["can_turn", "order", "priority"], trim_cells: true }
-  var pallets = List<Pallet>(), ids = Set<Text>()
+  var pallets = List<Pallet>(), lines = List<Text>(), ids = Set<Text>()
   while reader.next() {
     if reader.row.all(cell => cell.is_blank()) { continue }
     line = reader.decode<Line>(options)
@@ -129,8 +157,10 @@ pub fn parse(source: Str) -> List<Pallet> {
       order_name,
       priority,
     })
+
+    lines.push(written[reader.line - 1] + ending)
   }
 
   if pallets.is_empty() { fail BadList { message: "no pallets are listed" } }
-  pallets
+  Sheet { pallets, header, lines }
 }

@@ -6,20 +6,22 @@ fn refusal(text: Str) -> Text {
 }
 
 test "a list is read" {
-  expect parse("{header}A,1200,800,500,2,\nB,1000,900,40,1,No\n") == [
+  expect parse("{header}A,1200,800,500,2,\nB,1000,900,40,1,No\n").pallets == [
     Pallet { id: "A", length_mm: 1200, width_mm: 800, weight_kg: 500, stop: 2 },
     Pallet { id: "B", length_mm: 1000, width_mm: 900, weight_kg: 40, stop: 1, can_turn: false },
   ]
 }
 
 test "a spreadsheet's list is read, in any order of columns and without can_turn" {
-  expect parse("\u{feff}Stop; ID ;weight_kg;width_mm;length_mm\r\n3; Å 1 ;500;800;1200\r\n;;;;\r\n")
-    == [Pallet { id: "Å 1", length_mm: 1200, width_mm: 800, weight_kg: 500, stop: 3 }]
+  expect parse(
+    "\u{feff}Stop; ID ;weight_kg;width_mm;length_mm\r\n3; Å 1 ;500;800;1200\r\n;;;;\r\n"
+  ).pallets == [Pallet { id: "Å 1", length_mm: 1200, width_mm: 800, weight_kg: 500, stop: 3 }]
 }
 
 test "a line of spaces is skipped, and so is a spreadsheet's empty first row" {
   line = "A,1200,800,500,2,\n"
-  expect parse(each("{header}{line} \n", ",,,,,\n{header}{line}")) == parse(header + line)
+  expect parse(each("{header}{line} \n", ",,,,,\n{header}{line}")).pallets
+    == parse(header + line).pallets
 }
 
 type Filler = space | tab | separator
@@ -46,7 +48,8 @@ test "blank lines change neither the pallets nor the line that a refusal names" 
 
   (a, b) = ("A,1200,800,500,2,\n", "B,1000,900,40,1,no\n")
   list = "{each("", "\u{feff}")}{top}{header}{above_a}{a}{above_b}{b}{bottom}"
-  expect parse(list.replace(",", separator).replace("\n", ending)) == parse(header + a + b)
+  expect parse(list.replace(",", separator).replace("\n", ending)).pallets
+    == parse(header + a + b).pallets
   expect refusal((list + a).replace(",", separator).replace("\n", ending))
     == "line {list.count("\n") + 1}: A is listed twice"
 }
@@ -82,7 +85,7 @@ test "a no isn't lost to a column that has no name, or that's there twice" {
 test "an empty list is refused" { expect refusal(each("", header)) == "no pallets are listed" }
 
 test "stops are made in rising order, and their numbers may skip" {
-  expect stops(parse("{header}A,1,1,1,30,\nB,1,1,1,5,\nC,1,1,1,30,\n")) == [5, 30]
+  expect stops(parse("{header}A,1,1,1,30,\nB,1,1,1,5,\nC,1,1,1,30,\n").pallets) == [5, 30]
 }
 
 const order_header = "id,length_mm,width_mm,weight_kg,stop,Order,PRIORITY\n"
@@ -90,7 +93,7 @@ const order_header = "id,length_mm,width_mm,weight_kg,stop,Order,PRIORITY\n"
 test "an order is read like an id, and a priority is must, a number or blank" {
   lines =
     "A,1,1,1,1, SO 1 ,Must\nB,1,1,1,1,so 1, 007 \nC,1,1,1,1, , \nD,1,1,1,1,,9223372036854775807"
-  listed = parse(order_header + lines)
+  listed = parse(order_header + lines).pallets
   expect listed.map(pallet => pallet.order_name) == ["SO 1", "so 1", "", ""]
   expect listed.map(pallet => pallet.priority)
     == [:must, :number(7), :blank, :number(Int.max_value())]
@@ -106,4 +109,36 @@ test "an order's name can't have a control character" {
   bad = each("\u{1b}[2J", "S\tO", "\"S\nO\"")
   expect refusal("{order_header}A,1,1,1,1,,\nB,1,1,1,1,{bad},\n")
     == "order: can't have a control character, on line 3"
+}
+
+test "an excerpt has the header and its pallets' lines as they were written, and no blank ones" {
+  top = "\u{feff}Stop; ID ;weight_kg;width_mm;length_mm;Order\r\n"
+  (a, b, c) = ("03;\"Å;\"\"1\";5;8;12; SO-1 \r\n", "1;B;5;8;12;\r\n", "+2;=C,1;5;8;12;\"\"")
+  sheet = parse(top.replace("Stop", ";;\r\nStop") + "\"\";;;;;\r\n{a} \r\n{b}{c}")
+  expect sheet.excerpt(pallet => pallet.id != "B") == "{top}{a}{c}\r\n"
+  expect sheet.excerpt(_ => false) == top
+}
+
+test "an excerpt reads back as its pallets, whatever their names and the separator" (
+  names: List<Text>,
+) {
+  separator = each(",", ";", "\t", "|")
+  first_heading = each("id", "\"id\n\"", "\"id\n\n\"")
+  var source = first_heading + ",length_mm,width_mm,weight_kg,stop,order\n".replace(",", separator)
+  for at, name in ["A"] + names.filter(name => is_printable(name)) {
+    cell = "\"{at}:{name.replace("\"", "\"\"")}\""
+    source += [cell, "1", "1", "1", "{1 + at % 2}", cell].join(separator) + "\n"
+  }
+
+  sheet = parse(source)
+  expect parse(sheet.excerpt(pallet => pallet.stop == 1)).pallets
+    == sheet.pallets.filter(pallet => pallet.stop == 1)
+}
+
+// An excerpt relies on this.
+test "no cell of a pallet's may have a line break" {
+  var cells: List<Text> = ["A", "1", "1", "1", "1", "no", "X", "must"]
+  at = each(0..cells.size)
+  cells[at] = each("\"{cells[at]}\n\"", "\"\n{cells[at]}\"", "\"\n\"")
+  expect refusal(header.replace("\n", ",order,priority\n") + cells.join(",")).contains("line 2")
 }

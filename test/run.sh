@@ -33,7 +33,23 @@ diff first out
 if [ -w /dev/full ]; then
   expect_exit 4 sh -c '"$@" > /dev/full' sh "$PROGRAM" "$examples/truck.json" "$examples/pallets.csv"
   expect_text err 'the output is incomplete'
+
+  # Nor is the next truck's list replaced without it.
+  echo kept > rest.csv
+  expect_exit 4 sh -c '"$@" > /dev/full' sh "$PROGRAM" "$examples/truck.json" "$examples/pallets.csv" \
+    --fill --rest rest.csv
+  expect_text rest.csv kept
 fi
+
+# A link to an input is that input.
+cp "$examples/pallets.csv" dock.csv
+ln -s dock.csv soft.csv
+ln dock.csv hard.csv
+for link in soft.csv hard.csv; do
+  expect_exit 2 "$PROGRAM" "$examples/truck.json" dock.csv --fill --rest $link
+  expect_text err 'would replace the input dock.csv'
+done
+diff "$examples/pallets.csv" dock.csv
 
 expect_exit 2 "$PROGRAM" "$examples/truck.json" missing
 expect_text err 'no such file or folder'

@@ -3,6 +3,7 @@ import ./orders { Order }
 import ./pallets { Pallet }
 import ./plan { Plan }
 import ./search { Effort, Refusal }
+import ./tiles
 import ./truck { Truck }
 
 pub data Waiting {
@@ -50,16 +51,33 @@ fn left_behind(truck: Truck, listed: [Pallet], effort: Effort) -> List<Waiting> 
 }
 
 // Finds the first order in line that gets a plan together with all that has been taken.
+//
+// A search that gives up is slow, and would be run again after each order that's taken. So a load
+// that overflows the floor is only searched at the end, for the words of its refusal.
 fn next_step(truck: Truck, listed: [Pallet], line: [Order], effort: Effort) -> Step {
-  var waiting = List<Waiting>()
+  var reasons = List<Refusal?>()
   for order in line {
-    :refused(reason) =
-      search.outcome(truck, load_with(listed, line, order), effort) else return :goes(order)
+    load = load_with(listed, line, order)
+    if tiles.overflow(truck.floor, load) {
+      reasons.push(none)
+    } else {
+      reasons.push(refusal(truck, load, effort) else return :goes(order))
+    }
+  }
 
+  var waiting = List<Waiting>()
+  for at, order in line {
+    reason = reasons[at]
+      else refusal(truck, load_with(listed, line, order), effort)
+      else panic("a load that overflows the floor gets no plan")
     waiting.push(Waiting { order, pallets: orders.pallets_of(listed, order), reason })
   }
 
   :all_wait(waiting)
+}
+
+fn refusal(truck: Truck, load: [Pallet], effort: Effort) -> Refusal? {
+  if search.outcome(truck, load, effort) is :refused(reason) { reason } else { none }
 }
 
 // Returns the pallets that would go if one order left the line.

@@ -1,4 +1,5 @@
 // Looks for a plan by simulated annealing. The seeds are fixed, so one load always gets one plan.
+import parallel
 import random { Rng }
 import ./axles { Group }
 import ./judge { Judge, Score }
@@ -23,15 +24,34 @@ const tidy_rounds = 6
 const rescue_rounds = 30
 const lane_rounds = 10
 const polish_rounds = 2
+const rounds_at_once = 4
 
 data Attempt { slots: List<Slot>, score: Score }
 
 // How a round cools. A temperature is the cost, in braces, of a worse order that's often accepted.
-data Cooling { hot: F64, cold: F64, tidiness: F64, makes_lanes: Bool = false }
+data Cooling {
+  hot: F64,
+  cold: F64,
+  tidiness: F64,
+  makes_lanes: Bool = false,
+  stops_if_legal: Bool = false,  // No more such rounds are run once the best order is legal.
+}
+
+fn Cooling.is_content_with(self, best: Attempt) -> Bool {
+  @stops_if_legal and best.score.is_legal()
+}
 
 const tidy = Cooling { hot: 1.5, cold: 0.01, tidiness: 1.0 }
-const rescue = Cooling { hot: 2.0, cold: 0.05, tidiness: 0.02 }
-const lanes = Cooling { hot: 10.0, cold: 0.5, tidiness: 0.02, makes_lanes: true }
+const rescue = Cooling { hot: 2.0, cold: 0.05, tidiness: 0.02, stops_if_legal: true }
+
+const lanes = Cooling {
+  hot: 10.0,
+  cold: 0.5,
+  tidiness: 0.02,
+  makes_lanes: true,
+  stops_if_legal: true,
+}
+
 const polish = Cooling { hot: 0.3, cold: 0.002, tidiness: 1.0 }
 
 // Fails with Impossible or NotFound.
@@ -84,25 +104,43 @@ fn best_attempt(truck: Truck, listed: [Pallet], effort: Effort) -> Attempt {
   var best = Attempt { slots: starts[0], score: judge.score(starts[0]) }
 
   // If no tidy round finds a legal order, later ones look for any, however many braces it needs.
-  for round in 0..(tidy_rounds + rescue_rounds) * effort {
-    is_tidy = round < tidy_rounds * effort
-    if not is_tidy and best.score.is_legal() { break }
-    found = anneal(edit judge, starts[round % 2], if is_tidy { tidy } else { rescue }, round)
-    if found.score.beats(best.score) { best = found }
-  }
+  tidy_end = tidy_rounds * effort
+  best = improved(judge, starts, best, tidy, 0, tidy_end)
+  best = improved(judge, starts, best, rescue, tidy_end, tidy_end + rescue_rounds * effort)
 
   best = polished(edit judge, best, effort)
   if best.score.is_legal() { return best }
 
   // A row at a wall or in the middle can't make a lane between two others. Rows that stand anywhere
   // can, but they're harder to load and brace, so they're the last resort.
-  for round in 0..lane_rounds * effort {
-    found = anneal(edit judge, starts[round % 2], lanes, round)
-    if found.score.beats(best.score) { best = found }
-    if best.score.is_legal() { break }
+  best = improved(judge, starts, best, lanes, 0, lane_rounds * effort)
+  polished(edit judge, best, effort)
+}
+
+// Returns the best of `so_far` and the rounds from..to. No round depends on another, so several run
+// at once, and the answer is the same on any number of cores.
+fn improved(
+  judge: Judge,
+  starts: [List<Slot>],
+  take so_far: Attempt,
+  cooling: Cooling,
+  from: Int,
+  to: Int,
+) -> Attempt {
+  var best = so_far, done = from
+  while done < to and not cooling.is_content_with(best) {
+    batch = parallel.filled_by(min(rounds_at_once, to - done), at => {
+      var own_judge = copy judge
+      anneal(edit own_judge, starts[(done + at) % 2], cooling, done + at)
+    })
+
+    done += batch.size
+    for found in take batch {
+      if not cooling.is_content_with(best) and found.score.beats(best.score) { best = found }
+    }
   }
 
-  polished(edit judge, best, effort)
+  best
 }
 
 fn polished(edit judge: Judge, take start: Attempt, effort: Effort) -> Attempt {

@@ -24,9 +24,11 @@ examples=$(dirname "$0")/../examples
 expect_exit 0 "$PROGRAM" "$examples/truck.json" "$examples/pallets.csv"
 expect_text out 'Load plan: 14 pallets, 19,525 kg, 3 stops'
 
-# One load always gets one plan.
+# One load always gets one plan, on any number of cores.
 mv out first
 expect_exit 0 "$PROGRAM" "$examples/truck.json" "$examples/pallets.csv"
+diff first out
+expect_exit 0 env STET_CORES=1 "$PROGRAM" "$examples/truck.json" "$examples/pallets.csv"
 diff first out
 
 # A page that couldn't be written mustn't pass for a plan.

@@ -3,8 +3,12 @@ import ./orders { Order }
 import ./pallets { Pallet }
 import ./plan { Plan }
 import ./search { Effort, Refusal }
+import ./stowage { Placed }
 import ./tiles
 import ./truck { Truck }
+import ./windows
+
+part proofs/fill
 
 pub data Waiting {
   order: Order,
@@ -19,30 +23,123 @@ pub data NoLoad { reason: Refusal, has_must_orders: Bool }
 
 type Step = goes(Order) | all_wait(List<Waiting>)
 
+spec fn waits(waiting: [Waiting], pallet: Pallet) -> Bool {
+  any entry in waiting { entry.order == orders.of(pallet) }
+}
+
+// Whether each entry is a different order, with all of its pallets, and none that must go.
+spec fn are_whole_orders(listed: [Pallet], waiting: [Waiting]) -> Bool {
+  (every j in 0..waiting.size {
+    every i in 0..j { waiting[i].order != waiting[j].order }
+  })
+    and every entry in waiting {
+      entry.pallets == listed.filter(pallet => orders.of(pallet) == entry.order)
+        and not orders.must_go(listed, entry.order)
+    }
+}
+
+// No pallet is lost or doubled, no order is split, and nothing that must go is left behind.
+spec fn does_no_harm(listed: [Pallet], aboard: [Pallet], waiting: [Waiting]) -> Bool {
+  opaque
+  is_permutation(aboard + waiting.flat_map(entry => entry.pallets), listed)
+    and every pallet in listed {
+      (if pallet.priority is :must { aboard.has(pallet) }) and every other in listed {
+        if orders.go_together(pallet, other) { aboard.has(pallet) == aboard.has(other) }
+      }
+    }
+}
+
 pub fn choose(truck: Truck, listed: [Pallet], effort: Effort = 1) -> Choice {
   require listed.size > 0
 
+  // The plan is for just the pallets that don't wait, and keeps every rule.
+  claim if succeeds {
+    result.plan.truck == truck
+      and plan.keeps_every_rule(
+        truck,
+        listed.filter(pallet => not waits(result.waiting, pallet)),
+        result.plan.hole_mm,
+        result.plan.load,
+      )
+  }
+
+  claim if succeeds { are_whole_orders(listed, result.waiting) }
+  claim if succeeds {
+    does_no_harm(listed, result.plan.load.map(placed => placed.pallet), result.waiting)
+  }
+
+  // An order waits only if the search refuses it together with the final load, for that reason.
+  claim if succeeds {
+    every entry in result.waiting {
+      refusal(truck, load_with(listed, line_of(result.waiting), entry.order), effort)
+        == entry.reason
+    }
+  }
+
+  // It's called impossible only if it is.
+  claim if succeeds {
+    every entry in result.waiting {
+      if entry.reason is :impossible(_) {
+        plan.has_no_plan(truck, load_with(listed, line_of(result.waiting), entry.order))
+      }
+    }
+  }
+
+  claim if refusal(truck, listed, effort) is none { succeeds and result.waiting.is_empty() }
+  claim if fails NoLoad { reason, has_must_orders } {
+    if has_must_orders {
+      refusal(truck, orders.without(listed, orders.line_up(listed)), effort) == reason
+    } else {
+      refusal(truck, listed, effort) == reason
+    }
+  }
+
   whole_list = match search.outcome(truck, listed, effort) {
-    :found(plan) => return Choice { plan, waiting: [] }
+    :found(plan) => {
+      proof whole_orders_do_no_harm(listed, plan.load.map(placed => placed.pallet), [])
+      return Choice { plan, waiting: [] }
+    }
     :refused(reason) => reason
   }
 
   waiting = left_behind(truck, listed, effort)
-  load = orders.without(listed, waiting.map(entry => entry.order))
+  load = orders.without(listed, line_of(waiting))
+  prove load == listed.filter(pallet => not waits(waiting, pallet))
   if load.is_empty() { fail NoLoad { reason: whole_list, has_must_orders: false } }
 
   // An order is only taken if it gets a plan, so a load that's refused has just the must orders.
   match search.outcome(truck, load, effort) {
-    :found(plan) => Choice { plan, waiting }
+    :found(plan) => {
+      proof whole_orders_do_no_harm(listed, plan.load.map(placed => placed.pallet), waiting)
+      Choice { plan, waiting }
+    }
     :refused(reason) => fail NoLoad { reason, has_must_orders: true }
   }
 }
 
+pub fn line_of(waiting: [Waiting]) -> List<Order> { waiting.map(entry => entry.order) }
+
 // Every order that isn't in line has been taken. Each time, it starts again from the head of the
 // line, since the last one that was taken may be the counterweight that another needs.
 fn left_behind(truck: Truck, listed: [Pallet], effort: Effort) -> List<Waiting> {
+  claim are_whole_orders(listed, result)
+  claim every entry in result {
+    refusal(truck, load_with(listed, line_of(result), entry.order), effort) == entry.reason
+  }
+
+  claim line_of(result) == orders.line_up(listed)
+    or refusal(truck, orders.without(listed, line_of(result)), effort) is none
+
   var line = orders.line_up(listed)
   loop {
+    invariant every j in 0..line.size {
+      every i in 0..j { line[i] != line[j] }
+    }
+
+    invariant every order in line { not orders.must_go(listed, order) }
+    invariant line == orders.line_up(listed)
+      or refusal(truck, orders.without(listed, line), effort) is none
+
     match next_step(truck, listed, line, effort) {
       :goes(taken) => line.retain(order => order != taken)
       :all_wait(waiting) => return waiting
@@ -55,8 +152,36 @@ fn left_behind(truck: Truck, listed: [Pallet], effort: Effort) -> List<Waiting> 
 // A search that gives up is slow, and would be run again after each order that's taken. So a load
 // that overflows the floor is only searched at the end, for the words of its refusal.
 fn next_step(truck: Truck, listed: [Pallet], line: [Order], effort: Effort) -> Step {
+  claim if result is :goes(order) {
+    any at in 0..line.size {
+      line[at] == order
+        and refusal(truck, load_with(listed, line, order), effort) is none
+        and every ahead in 0..at {
+          if load_with(listed, line, line[ahead]) returns load {
+            if refusal(truck, load, effort) returns answer { answer is not none }
+          }
+        }
+    }
+  }
+
+  claim if result is :all_wait(waiting) {
+    line_of(waiting) == line and every entry in waiting {
+      entry.pallets == orders.pallets_of(listed, entry.order)
+        and refusal(truck, load_with(listed, line, entry.order), effort) == entry.reason
+    }
+  }
+
   var reasons = List<Refusal?>()
-  for order in line {
+  for at, order in line {
+    invariant reasons.size == at
+    invariant every i in 0..at {
+      if reasons[i] is some(reason) {
+        refusal(truck, load_with(listed, line, line[i]), effort) == reason
+      } else {
+        tiles.overflow(truck.floor, load_with(listed, line, line[i]))
+      }
+    }
+
     load = load_with(listed, line, order)
     if tiles.overflow(truck.floor, load) {
       reasons.push(none)
@@ -67,6 +192,13 @@ fn next_step(truck: Truck, listed: [Pallet], line: [Order], effort: Effort) -> S
 
   var waiting = List<Waiting>()
   for at, order in line {
+    invariant waiting.size == at
+    invariant every i in 0..at {
+      waiting[i].order == line[i]
+        and waiting[i].pallets == orders.pallets_of(listed, line[i])
+        and refusal(truck, load_with(listed, line, line[i]), effort) == waiting[i].reason
+    }
+
     reason = reasons[at]
       else refusal(truck, load_with(listed, line, order), effort)
       else panic("a load that overflows the floor gets no plan")
@@ -77,10 +209,23 @@ fn next_step(truck: Truck, listed: [Pallet], line: [Order], effort: Effort) -> S
 }
 
 fn refusal(truck: Truck, load: [Pallet], effort: Effort) -> Refusal? {
+  claim if result is none {
+    any hole_mm: Int {
+      any placed: List<Placed> { plan.keeps_every_rule(truck, load, hole_mm, placed) }
+    }
+  }
+
+  claim if result is some(:impossible(reason)) {
+    windows.is_true_of(reason, truck, load) and plan.has_no_plan(truck, load)
+  }
+
   if search.outcome(truck, load, effort) is :refused(reason) { reason } else { none }
 }
 
 // Returns the pallets that would go if one order left the line.
 fn load_with(listed: [Pallet], line: [Order], order: Order) -> List<Pallet> {
+  claim result
+    == listed.filter(pallet => orders.of(pallet) == order or not line.has(orders.of(pallet)))
+
   orders.without(listed, line.filter(other => other != order))
 }

@@ -61,6 +61,8 @@ fn print_page(page: Str) {
 }
 
 fn load_everything(vehicle: Truck, listed: [Pallet], effort: Effort) {
+  claim (fails Failure { exit: :impossible, .. }) == (search.find_plan failed Impossible(_))
+
   match search.outcome(vehicle, listed, effort) {
     :found(plan) => print_page(report.of_plan(plan))
     :refused(reason) => fail refused(reason)
@@ -68,6 +70,15 @@ fn load_everything(vehicle: Truck, listed: [Pallet], effort: Effort) {
 }
 
 fn load_what_fits(vehicle: Truck, sheet: Sheet, options: Options) {
+  claim (fails Failure { exit: :impossible, .. })
+    == (fill.choose failed fill.NoLoad { reason: :impossible(_), .. })
+  claim if succeeds {
+    any fill.choose(_, _, _) returned choice { io.printed() == report.of_choice(choice) }
+  }
+
+  // A refusal leaves the file untouched.
+  claim before io.save_with { fill.choose returned _ }
+
   choice = fill.choose(vehicle, sheet.pallets, options.effort) catch e {
     preface = if e.has_must_orders { "for just the orders that must go, " } else { "" }
     fail refused(e.reason, preface)
@@ -75,7 +86,7 @@ fn load_what_fits(vehicle: Truck, sheet: Sheet, options: Options) {
 
   page = report.of_choice(choice)
   rest = options.rest else return print_page(page)
-  waiting = Set.of(choice.waiting.map(entry => entry.order))
+  waiting = Set.of(fill.line_of(choice.waiting))
 
   // The page is printed in the middle of the save. So there's no page if the file can't be opened,
   // and the file isn't replaced if the page is lost. With `print_page`, a closed pipe would end the
@@ -112,6 +123,10 @@ fn run(options: Options) {
       and (options.fill or any pallets.parse(_) returned parsed { parsed.pallets == given_pallets })
   }
 
+  claim before fill.choose(_, given_pallets, _) {
+    any pallets.parse(_) returned parsed { parsed.pallets == given_pallets }
+  }
+
   // What's printed is the page of the plan that was found, and nothing else.
   claim if succeeds and not options.fill {
     any search.find_plan(_, _, _) returned plan { io.printed() == report.of_plan(plan) }
@@ -134,11 +149,8 @@ fn run(options: Options) {
 fn main() -> u8 {
   // A search that only gave up never gets the code for an impossible load.
   claim (result == 1)
-    == if fill.choose called {
-      fill.choose failed fill.NoLoad { reason: :impossible(_), .. }
-    } else {
-      search.find_plan failed Impossible(_)
-    }
+    == (load_everything failed Failure { exit: :impossible, .. }
+      or load_what_fits failed Failure { exit: :impossible, .. })
 
   options = cli.read<Options>("axleplan") catch e { return cli.report(e) }
   run(options) catch failure {

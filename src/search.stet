@@ -72,7 +72,19 @@ pub fn find_plan(truck: Truck, listed: [Pallet], effort: Effort = 1) -> Plan {
 
   // Each unit of effort buys its own rounds.
   claim if succeeds or fails NotFound(_) {
-    anneal.calls.size >= (tidy_rounds + polish_rounds) * effort
+    every round in 0..tidy_rounds * effort {
+      any run_rounds(_, _, used, first, count) returned _ {
+        identical(used, tidy) and first <= round < first + count
+      }
+    }
+  }
+
+  claim if succeeds or fails NotFound(_) {
+    every round in 0..polish_rounds * effort {
+      any run_rounds(_, _, used, first, count) returned _ {
+        identical(used, polish) and first <= round < first + count
+      }
+    }
   }
 
   best = best_attempt(truck, listed, effort)
@@ -87,6 +99,13 @@ pub fn find_plan(truck: Truck, listed: [Pallet], effort: Effort = 1) -> Plan {
 // Returns what `find_plan` says, for a caller that carries on after a refusal.
 pub fn outcome(truck: Truck, listed: [Pallet], effort: Effort) -> Outcome {
   require listed.size > 0
+  claim match result {
+    :found(found) =>
+      found.truck == truck and plan.keeps_every_rule(truck, listed, found.hole_mm, found.load)
+    :refused(:impossible(reason)) =>
+      windows.is_true_of(reason, truck, listed) and plan.has_no_plan(truck, listed)
+    :refused(:not_found(_)) => true
+  }
 
   found = find_plan(truck, listed, effort) catch e {
     return :refused(match e {
@@ -108,13 +127,13 @@ fn best_attempt(truck: Truck, listed: [Pallet], effort: Effort) -> Attempt {
   best = improved(judge, starts, best, tidy, 0, tidy_end)
   best = improved(judge, starts, best, rescue, tidy_end, tidy_end + rescue_rounds * effort)
 
-  best = polished(edit judge, best, effort)
+  best = polished(judge, best, effort)
   if best.score.is_legal() { return best }
 
   // A row at a wall or in the middle can't make a lane between two others. Rows that stand anywhere
   // can, but they're harder to load and brace, so they're the last resort.
   best = improved(judge, starts, best, lanes, 0, lane_rounds * effort)
-  polished(edit judge, best, effort)
+  polished(judge, best, effort)
 }
 
 // Returns the best of `so_far` and the rounds from..to. No round depends on another, so several run
@@ -127,13 +146,21 @@ fn improved(
   from: Int,
   to: Int,
 ) -> Attempt {
+  claim cooling.stops_if_legal or every round in from..to {
+    any run_rounds(_, _, used, first, count) returned _ {
+      identical(used, cooling) and first <= round < first + count
+    }
+  }
+
   var best = so_far, done = from
   while done < to and not cooling.is_content_with(best) {
-    batch = parallel.filled_by(min(rounds_at_once, to - done), at => {
-      var own_judge = copy judge
-      anneal(edit own_judge, starts[(done + at) % 2], cooling, done + at)
-    })
+    invariant every round in from..done {
+      any run_rounds(_, _, used, first, count) returned _ {
+        identical(used, cooling) and first <= round < first + count
+      }
+    }
 
+    batch = run_rounds(judge, starts, cooling, done, min(rounds_at_once, to - done))
     done += batch.size
     for found in take batch {
       if not cooling.is_content_with(best) and found.score.beats(best.score) { best = found }
@@ -143,14 +170,50 @@ fn improved(
   best
 }
 
-fn polished(edit judge: Judge, take start: Attempt, effort: Effort) -> Attempt {
+fn polished(judge: Judge, take start: Attempt, effort: Effort) -> Attempt {
+  claim every round in 0..polish_rounds * effort {
+    any run_rounds(_, _, used, first, count) returned _ {
+      identical(used, polish) and first <= round < first + count
+    }
+  }
+
   var best = start
-  for round in 0..polish_rounds * effort { best = anneal(edit judge, best.slots, polish, round) }
+  for done in 0..polish_rounds * effort {
+    invariant every round in 0..done {
+      any run_rounds(_, _, used, first, count) returned _ {
+        identical(used, polish) and first <= round < first + count
+      }
+    }
+
+    best = run_rounds(judge, [best.slots], polish, done, 1)[0]
+  }
+
   best
 }
 
+// A round's number is its seed, and picks its start.
+fn run_rounds(
+  judge: Judge,
+  starts: [List<Slot>],
+  cooling: Cooling,
+  first: Int,
+  count: Size,
+) -> List<Attempt> {
+  require starts.size > 0, first >= 0
+  claim result.size == count
+  claim every at in 0..count {
+    identical(result[at], anneal(judge, starts[(first + at) % starts.size], cooling, first + at))
+  }
+
+  parallel.filled_by(
+    count,
+    at => anneal(judge, starts[(first + at) % starts.size], cooling, first + at),
+  )
+}
+
 // Returns the best order that it passes, which is no worse than `start`.
-fn anneal(edit judge: Judge, start: [Slot], cooling: Cooling, seed: Int) -> Attempt {
+fn anneal(shared_judge: Judge, start: [Slot], cooling: Cooling, seed: Int) -> Attempt {
+  var judge = copy shared_judge
   var rng = random.new(seed)
   var current = Attempt { slots: copy start, score: judge.score(start) }
   var best = current, trial = copy start

@@ -4,7 +4,11 @@
 // have more than the floor has. A floor of 16,000 by 2,500 mm has 26 whole tiles of 1,200 by 1,000,
 // so it can't take 27 such pallets unturned, though it has the area of 33.
 import ./pallets { Pallet }
+import ./plan
+import ./stowage { Placed }
 import ./truck { Floor, Length }
+
+part proofs/tiles
 
 // More would catch only loads of small cartons, which waste little floor.
 const most_rows = 40
@@ -14,11 +18,21 @@ data Tile { along_mm: Length, across_mm: Length }
 
 // False only means that a search is needed to tell.
 pub fn overflow(floor: Floor, listed: [Pallet]) -> Bool {
+  claim if result {
+    every load: List<Placed> { not plan.is_stowage_of(floor, listed, load) }
+  }
+
   for along_mm in tile_sides(floor.length_mm, most_rows) {
     for across_mm in tile_sides(floor.width_mm, most_lanes) {
       tile = Tile { along_mm, across_mm }
       needed = listed.sum(pallet => tile.fewest_under(pallet))
-      if needed > tile.count_in(floor.length_mm, floor.width_mm) { return true }
+      if needed > tile.count_in(floor.length_mm, floor.width_mm) {
+        prove every load: List<Placed> { not plan.is_stowage_of(floor, listed, load) } by {
+          if plan.is_stowage_of(floor, listed, load) { floor_has_enough(floor, listed, load, tile) }
+        }
+
+        return true
+      }
     }
   }
 

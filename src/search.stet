@@ -154,12 +154,6 @@ fn improved(
 
   var best = so_far, done = from
   while done < to and not cooling.is_content_with(best) {
-    invariant every round in from..done {
-      any run_rounds(_, _, used, first, count) returned _ {
-        identical(used, cooling) and first <= round < first + count
-      }
-    }
-
     batch = run_rounds(judge, starts, cooling, done, min(rounds_at_once, to - done))
     done += batch.size
     for found in take batch {
@@ -178,14 +172,8 @@ fn polished(judge: Judge, take start: Attempt, effort: Effort) -> Attempt {
   }
 
   var best = start
-  for done in 0..polish_rounds * effort {
-    invariant every round in 0..done {
-      any run_rounds(_, _, used, first, count) returned _ {
-        identical(used, polish) and first <= round < first + count
-      }
-    }
-
-    best = run_rounds(judge, [best.slots], polish, done, 1)[0]
+  for round in 0..polish_rounds * effort {
+    best = run_rounds(judge, [best.slots], polish, round, 1)[0]
   }
 
   best

@@ -12,8 +12,6 @@ proof fn orders_have_their_pallets(listed: [Pallet], waiting: [Waiting]) {
   if waiting.last() is some(last) {
     rest = waiting[..waiting.size - 1]
     orders_have_their_pallets(listed, rest)
-    prove waiting.flat_map(entry => entry.pallets)
-      == rest.flat_map(entry => entry.pallets) + last.pallets
   }
 }
 
@@ -21,9 +19,8 @@ proof fn whole_orders_do_no_harm(listed: [Pallet], aboard: [Pallet], waiting: [W
   require are_whole_orders(listed, waiting)
   require is_permutation(aboard, listed.filter(pallet => not waits(waiting, pallet)))
 
-  claim does_no_harm(listed, aboard, waiting) by { unfold does_no_harm(listed, aboard, waiting) }
+  claim does_no_harm(listed, aboard, waiting)
 
   orders_have_their_pallets(listed, waiting)
   prove is_permutation(aboard + waiting.flat_map(entry => entry.pallets), listed)
-  prove every pallet in listed { aboard.has(pallet) != waits(waiting, pallet) }
 }

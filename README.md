@@ -3,7 +3,8 @@
 Positions pallets along a trailer's floor so that every axle stays within its limits, at departure
 and after each delivery. It arranges rows, turns pallets where that helps, and chooses a hole for the
 sliding rear axles. It prints the axle weights for every leg, a floor diagram, a loading order and
-the gaps that need braces, with those to put back after a delivery.
+the gaps that need braces, with those to put back after a delivery. If the dock holds more than one
+truck can take, `--fill` chooses the orders that go.
 
     stet build -o tmp/axleplan
     tmp/axleplan examples/truck.json examples/pallets.csv
@@ -31,9 +32,45 @@ the loading order. A usual load takes under a second, and the same files always 
 | 1 | No plan is possible. The message says why. |
 | 2 | A file or an option is wrong. |
 | 3 | No plan was found, though one may exist. The message says how near it came, and `--effort 10` searches ten times as long. |
-| 4 | The plan couldn't be written. |
+| 4 | The plan or the `--rest` file couldn't be written. |
+
+## A two-truck day
+[examples/dock.csv](examples/dock.csv) is too heavy for one truck. `--fill` loads what fits, and
+`--rest` saves the remainder as the next truck's list:
+
+    tmp/axleplan examples/truck.json examples/dock.csv --fill --rest tmp/second.csv
+    tmp/axleplan examples/truck.json tmp/second.csv --fill
+
+The first truck gets the usual page, for 11 pallets, and then:
+
+    LEFT BEHIND: 4 pallets, 5,500 kg
+    C1, C2, C3 (order SO-3), 5,400 kg
+      with it, no plan is possible: the vehicle would weigh 41,550 kg, and its limit is 36,250 kg
+    F, 100 kg
+      with it, no plan is possible: at departure, an axle is outside its limits wherever the freight and the slider are
+
+The second takes those four, and its page ends with `LEFT BEHIND: none`.
+
+1. If the whole list gets a plan, it all goes.
+2. Otherwise the `must` orders are taken, and the others line up, most urgent first. Of equals, the
+   one whose first pallet is listed earlier is ahead.
+3. The first order in line that gets a plan together with all that's been taken is taken too. That's
+   repeated from the head of the line until none does.
+4. If that leaves only `must` orders, and they get no plan, you get their refusal and its exit code,
+   with "for just the orders that must go". If nothing was taken, you get the whole list's.
+
+`--rest FILE` holds your header and the waiting pallets' lines, in your list's order. It replaces an
+existing FILE, but never an input, and a refusal leaves it untouched.
+
+Sixty pallets in twenty orders usually take 1 to 15 seconds on four cores, and up to three times that
+on one. Each search that gives up takes a second or so. The slowest dock that we could make took 90
+seconds: several urgent orders of mixed sizes nearly fit, and got another chance after each of ten
+cartons.
 
 ## What it leaves to you
+- **With `--fill`, urgency decides, so this needn't be the heaviest possible load.** One light, urgent
+  order may keep out a heavy one that would have filled the truck. Orders are added one at a time, so
+  two that only balance each other may both wait.
 - **Any pallet is taken to hold any other,** since a weight doesn't tell its strength. A 20 kg carton
   with a brace behind it counts as holding 3,000 kg, so check that light freight can take the push.
 - **An axle has no least weight unless you give `min_kg`.** Freight behind the rear axles lifts the
@@ -54,6 +91,8 @@ Lengths are whole millimeters, up to 100,000, and weights are whole kilograms, u
 | `weight_kg` | Taken to be centered on the footprint. |
 | `stop` | 1 or more. The lowest is delivered first. |
 | `can_turn` | Optional. `no` keeps it straight, and `yes` or a blank lets it turn. |
+| `order` | Optional. With `--fill`, pallets with the same name go together or wait together, even for different stops. A blank makes the pallet an order of its own. |
+| `priority` | Optional. With `--fill`, `must` is most urgent, then 1, 2 and so on, and a blank is last. An order is as urgent as its most urgent pallet. |
 
 **The truck** is a JSON file, as in [examples/truck.json](examples/truck.json). Positions are
 measured back from the inside of the trailer's front wall, to the middle of a group of axles.
@@ -70,8 +109,8 @@ measured back from the inside of the trailer's front wall, to the middle of a gr
 
 ## How sure it is
 **Checked on every run, by a check that's proved to pass only a plan in which:**
-- Every listed pallet appears once, wholly on the floor, overlaps no other, and is turned only if it
-  may be.
+- Every listed pallet, or with `--fill` every one that goes, appears once, wholly on the floor,
+  overlaps no other, and is turned only if it may be.
 - No pallet has freight for a later stop between it and the door.
 - The slider is in one of its holes, and every group of axles and the whole vehicle are within their
   limits at departure and after each stop. That's so both before and after rounding.
@@ -82,7 +121,17 @@ measured back from the inside of the trailer's front wall, to the middle of a gr
   than a kilogram from those, and add up to the empty truck plus its freight, to the kilogram.
 - **"No plan is possible".** Exit code 1 is given only if no hole and no placing of the pallets, in
   whole millimeters, keeps the rules above, and the reason that's chosen is true. The converse isn't
-  promised: some impossible loads get code 3. The message's wording is only tested.
+  promised: some impossible loads get code 3. The message's wording is only tested. With `--fill`,
+  it's about the whole list, or just the `must` orders, and another choice of orders may have a plan.
+- **What `--fill` chooses.**
+  - Every listed pallet is either in the plan or left behind, once. No order is split, and no `must`
+    order is left behind. If the whole list gets a plan, nothing waits.
+  - An order waits only if the search refuses it together with the final load, and its reason is that
+    refusal. It's called impossible only if that is.
+  - Orders are lined up with none behind a less urgent one, and each step takes the first in line
+    that gets a plan. A search is put off only for a load that can't fit on the floor.
+  - The order of equals, that the line stays in order from step to step, and that a refusal comes
+    only when no order could be taken, are only tested, against a plain version of the four steps.
 - **The braces,** for a crew that fits each one that's found, and loses it when either end leaves or
   a delivery runs into it. A pallet counts as stopped by a wall, the door, or a pallet that meets a
   fifth of the shorter one's side.
@@ -100,12 +149,12 @@ measured back from the inside of the trailer's front wall, to the middle of a gr
 - **The page.** What's printed is the page of the plan that passed the check. It names that plan's
   hole, by number and position. Its tables are given a row for each leg, with that leg's weights,
   and one for each pallet, with its id, stop, weight, position, sides and turn. Lining those rows
-  up under their headings is only tested.
+  up under their headings is only tested, and so is the text from `LEFT BEHIND` on.
 
 The proofs are about runs that finish. They don't rule out a crash.
 
 **Only tested:**
-- Reading the files.
+- Reading the files, and writing the `--rest` file.
 - The page as a whole. A test reads the printed text back, and checks it against the truck and the
   list with its own arithmetic: that the hole and the positions give the weights, that the pallets
   can be loaded in that order and leave at their stops, that a crew which follows the list of
@@ -125,3 +174,6 @@ the `windows` that the axles allow. `plan` accepts the best only if it keeps the
 and `axles`. `report` prints it, with `diagram` and `braces`. That has two parts: `pushing` adds up
 narrow gaps, and `crew` says what the list of braces has to do. The lemmas are in src/proofs/, and
 src/page.tests is the test's reader of the printed page.
+
+`fill` chooses among the `orders` by asking `search` about parts of the list. `tiles` spares it the
+searches that can't succeed.

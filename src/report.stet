@@ -181,6 +181,8 @@ fn in_kg(weight: Int) -> Text { "{weight.with_commas()} kg" }
 
 // Returns the page for the pallets that go, and then what waits.
 pub fn of_choice(choice: Choice) -> Text {
+  claim result.starts_with(of_plan(choice.plan) + "\n")
+
   of_plan(choice.plan) + "\n" + left_behind(choice.waiting)
 }
 

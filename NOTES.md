@@ -66,4 +66,5 @@ None.
   must go".
 - `--rest` copies the header and the waiting lines as I wrote them, with my byte-order mark and line
   endings, but no blank lines. A link to an input file counts as that file.
-- The `--rest` file is replaced only once the page is printed, so a lost page leaves it untouched.
+- The `--rest` file is replaced only once the page is printed, so a lost page leaves it untouched,
+  with exit 4, even if the reader closed its pipe. The file can't itself be a pipe or a terminal.

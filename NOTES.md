@@ -1,7 +1,10 @@
 # Notes
 
 ## Open questions about the spec
-None.
+- When only some of a line's pallets wait, `--rest` keeps the line's id and lowers its `quantity`.
+  So the next truck numbers them afresh: `RESIN-18` to `RESIN-20` become `RESIN-1` to `RESIN-3`,
+  which the first truck has too, and a single one becomes `RESIN`. Does that matter on the dock?
+  Keeping their names would take a line each, or a column for the first number.
 
 ## Rules that must always hold
 1. Every pallet that I listed is in the plan once, wholly on the floor, and overlaps no other. With
@@ -21,6 +24,8 @@ None.
 12. No order is split, and no `must` order is left behind.
 13. An order waits only if it gets no plan together with the final load, and is called impossible
     only if that is.
+14. A list with quantities gets the same page as those pallets on a line each.
+15. A `--rest` file stands for just the pallets that wait, and has each of my lines at most once.
 
 ## Other rules that a user would notice
 - A limit is for a group of axles, as a scale and the law have it. A group's axles are taken to share
@@ -61,10 +66,15 @@ None.
   or bars. A line that has only spaces and separators is skipped, even above the header.
 - An order's name is matched exactly, as an id is, so `so-1` isn't `SO-1`. A pallet with no order
   doesn't join an order that's named like its id.
-- A priority's number is digits, with or without a `+`, and may be as large as a stop's.
+- A priority's number is digits, with or without a `+`, and may be as large as a stop's. A
+  quantity is written the same way, so `+03` is 3, and `3.0` is refused.
+- A line's id is taken even if its pallets are numbered. If a line repeats several names, the refusal
+  gives its id if that's one of them, and otherwise the first of its pallets that is.
 - If every order is `must` and there's no plan, the refusal still begins "for just the orders that
   must go".
 - `--rest` copies the header and the waiting lines as I wrote them, with my byte-order mark and line
-  endings, but no blank lines. A link to an input file counts as that file.
+  endings, but no blank lines. If only some of a line's pallets wait, its `quantity` cell becomes
+  their number, even if that's 1, and its other cells stay. A link to an input file counts as that
+  file.
 - The `--rest` file is replaced only once the page is printed, so a lost page leaves it untouched,
   with exit 4, even if the reader closed its pipe. The file can't itself be a pipe or a terminal.

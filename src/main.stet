@@ -12,8 +12,9 @@ import ./windows { Impossible }
 
 // Positions pallets in a trailer so that every axle is within its limits on every leg.
 data Options {
-  truck: cli.File,     // the truck's geometry, empty weights and limits, as JSON
-  pallets: cli.File,   // CSV: id, length_mm, width_mm, weight_kg, stop [can_turn, order, priority]
+  truck: cli.File,  // the truck's geometry, empty weights and limits, as JSON
+  // CSV: id, length_mm, width_mm, weight_kg, stop [can_turn, order, priority, quantity]
+  pallets: cli.File,
   effort: Effort = 1,  // search N times as long
   fill: Bool,          // load the most urgent orders that fit, and list those that wait
   rest: cli.File?,     // save the pallets that wait in FILE, as the next truck's list

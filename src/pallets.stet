@@ -6,6 +6,7 @@ pub type Weight = Int where 1 <= it <= heaviest_kg
 pub type Stop = Int where it >= 1  // The lowest number is delivered first.
 pub type Rank = Int where it >= 1  // The lowest number is the most urgent.
 pub type Priority = must | number(Rank) | blank
+type Quantity = Int where 1 <= it <= 100
 
 pub data Pallet {
   id: Text,
@@ -50,6 +51,7 @@ data Line {
   can_turn: Text = "",
   order: OrderName = "",
   priority: Text = "",
+  quantity: Text = "",
 }
 
 Line is csv.Csv
@@ -71,6 +73,16 @@ fn parse_priority(cell: Str) -> Priority? {
   }
 }
 
+fn parse_quantity(cell: Str) -> Quantity? {
+  if cell.is_empty() { 1 } else { Quantity.of(try cell.to_int()) }
+}
+
+// Returns the pallets that a line stands for.
+fn like_pallets(model: Pallet, quantity: Quantity) -> List<Pallet> {
+  if quantity == 1 { return [model] }
+  List.filled_by(quantity, at => Pallet { ..model, id: "{model.id}-{at + 1}" })
+}
+
 pub data BadList { message: Text }
 
 BadList is Shown {
@@ -86,27 +98,57 @@ fn with_blank_lines_emptied(source: Str) -> Text {
   lines.map(line => if line.trim_chars(filler).is_empty() { "" } else { line }).join("\n")
 }
 
+// It stands for `quantity` of its sheet's pallets, beginning at `first`.
+data WrittenLine { text: Text, first: Size, quantity: Quantity }
+
 // A pallet list, with its header and its lines as they were written.
 pub type Sheet {
   pub readonly pallets: List<Pallet>,
   header: Text,
-  lines: List<Text>,  // One for each pallet.
+  lines: List<WrittenLine>,
+  separator: csv.Separator,
+  quantity_column: Size?,
 }
 
-// Returns a list that has just the pallets which pass a test.
+// Returns a list that has just the pallets which pass a test. A line that keeps only some of its
+// pallets gets a lower quantity, so they'll be numbered afresh.
 pub fn Sheet.excerpt(self, keeps: fn(Pallet) -> Bool) -> Text {
   var text = @header
-  for at, pallet in @pallets {
-    if keeps(pallet) { text += @lines[at] }
+  for line in @lines {
+    kept = @pallets[line.first..line.first + line.quantity].count(keeps)
+    if kept == line.quantity {
+      text += line.text
+    } else if kept > 0 {
+      text += @with_quantity(line.text, kept)
+    }
   }
 
   text
 }
 
-// Reads a pallet list, which has a header and then a line for each pallet.
+fn Sheet.with_quantity(self, line: Str, quantity: Int) -> Text {
+  column = @quantity_column else panic("a line of several pallets has a quantity")
+  change: csv.Change = :set(1, column, "{quantity}")
+  csv.with_changes(line, csv.Writer.for_programs(@separator), [change]) catch _ {
+    panic("the line has been read once already")
+  }
+}
+
+// Adds a line's id, or the name of one of its pallets, to those that are taken.
+fn reserve_name(edit taken: Set<Text>, name: Str, line_number: Int) {
+  if taken.has(name) {
+    fail BadList { message: "line {line_number}: {name} is listed twice" }
+  }
+
+  taken.add(name)
+}
+
+// Reads a pallet list, which has a header and then a line for each pallet, or for several like
+// ones.
 pub fn parse(source: Str) -> Sheet {
   text = with_blank_lines_emptied(source)
-  var reader = csv.named_reader(text, csv.guess_separator(text))
+  separator = csv.guess_separator(text)
+  var reader = csv.named_reader(text, separator)
 
   // A spreadsheet may need the byte-order mark to read the names. Only a heading can be more than a
   // line long, since no cell of a pallet's may have a line break.
@@ -125,16 +167,18 @@ pub fn parse(source: Str) -> Sheet {
     fail BadList { message: "unknown column \"{name}\": the columns are {known.join(", ")}" }
   }
 
-  options = csv.RecordOptions { allow_missing: ["can_turn", "order", "priority"], trim_cells: true }
-  var pallets = List<Pallet>(), lines = List<Text>(), ids = Set<Text>()
+  options = csv.RecordOptions {
+    allow_missing: ["can_turn", "order", "priority", "quantity"],
+    trim_cells: true,
+  }
+
+  var pallets = List<Pallet>(), lines = List<WrittenLine>(), names = Set<Text>()
   while reader.next() {
     if reader.row.all(cell => cell.is_blank()) { continue }
     line = reader.decode<Line>(options)
-    if ids.has(line.id) {
-      fail BadList { message: "line {reader.line}: {line.id} is listed twice" }
-    }
 
-    ids.add(line.id)
+    // The id is taken even if no pallet has it, since an excerpt may bring its quantity down to 1.
+    reserve_name(edit names, line.id, reader.line)
 
     can_turn = match line.can_turn.lower_ascii() {
       "" | "yes" => true
@@ -146,21 +190,24 @@ pub fn parse(source: Str) -> Sheet {
       message: "line {reader.line}: priority must be \"must\", a whole number from 1, or blank",
     }
 
-    Line { id, length_mm, width_mm, weight_kg, stop, order: order_name, .. } = take line
-    pallets.push(Pallet {
-      id,
-      length_mm,
-      width_mm,
-      weight_kg,
-      stop,
-      can_turn,
-      order_name,
-      priority,
+    quantity = parse_quantity(line.quantity) else fail BadList {
+      message: "line {reader.line}: quantity must be a whole number from 1 to 100, or blank",
+    }
+
+    lines.push(WrittenLine {
+      text: written[reader.line - 1] + ending,
+      first: pallets.size,
+      quantity,
     })
 
-    lines.push(written[reader.line - 1] + ending)
+    Line { id, length_mm, width_mm, weight_kg, stop, order: order_name, .. } = take line
+    model = Pallet { id, length_mm, width_mm, weight_kg, stop, can_turn, order_name, priority }
+    for pallet in like_pallets(model, quantity) {
+      if quantity > 1 { reserve_name(edit names, pallet.id, reader.line) }
+      pallets.push(pallet)
+    }
   }
 
   if pallets.is_empty() { fail BadList { message: "no pallets are listed" } }
-  Sheet { pallets, header, lines }
+  Sheet { pallets, header, lines, separator, quantity_column: reader.names.find("quantity") }
 }

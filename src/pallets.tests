@@ -137,8 +137,60 @@ test "an excerpt reads back as its pallets, whatever their names and the separat
 
 // An excerpt relies on this.
 test "no cell of a pallet's may have a line break" {
-  var cells: List<Text> = ["A", "1", "1", "1", "1", "no", "X", "must"]
+  var cells: List<Text> = ["A", "1", "1", "1", "1", "no", "X", "must", "2"]
   at = each(0..cells.size)
   cells[at] = each("\"{cells[at]}\n\"", "\"\n{cells[at]}\"", "\"\n\"")
-  expect refusal(header.replace("\n", ",order,priority\n") + cells.join(",")).contains("line 2")
+  expect refusal(header.replace("\n", ",order,priority,quantity\n") + cells.join(","))
+    .contains("line 2")
+}
+
+const quantity_header = "id,length_mm,width_mm,weight_kg,stop,Quantity\n"
+
+// Returns a list of lines that differ only in their ids and quantities, which are given as "A*3
+// B*".
+fn counted(lines: Str) -> Text {
+  quantity_header + lines.words().map(line => line.replace("*", ",1,1,1,1,")).join("\n")
+}
+
+fn names_in(list: Str) -> Text { parse(list).pallets.map(pallet => pallet.id).join(" ") }
+
+test "a line's pallets are numbered where it stands, unless there's just one" {
+  expect names_in(counted("A* COIL*3 B*1 C*+02 D*01")) == "A COIL-1 COIL-2 COIL-3 B C-1 C-2 D"
+
+  most = parse(counted("BOX*100")).pallets.map(pallet => pallet.id)
+  expect most.size == 100 and most[8..10] == ["BOX-9", "BOX-10"] and most[99] == "BOX-100"
+}
+
+test "a quantity that isn't from 1 to 100 is refused, with its line" {
+  bad = each("0", "101", "-1", "+", "3.0", "1e1", "1 2", "must", "٣", "18446744073709551617")
+  expect refusal("{quantity_header}A,1,1,1,1, 100 \n\nB,1,1,1,1,{bad}\n")
+    == "line 4: quantity must be a whole number from 1 to 100, or blank"
+}
+
+test "no id or pallet's name may be on two lines" {
+  (lines, name) = each(
+    ("COIL*3 COIL-2*", "COIL-2"),
+    ("COIL-2* COIL*3", "COIL-2"),
+    ("COIL*3 COIL-2*5", "COIL-2"),
+    ("COIL-2*5 COIL*3", "COIL-2"),
+    ("COIL*3 COIL*", "COIL"),
+    ("COIL* COIL*3", "COIL"),
+    ("COIL*3 COIL*2", "COIL"),
+  )
+  expect refusal(counted(lines)) == "line 3: {name} is listed twice"
+  expect refusal(counted("COIL-3* COIL-2* COIL*3")) == "line 4: COIL-2 is listed twice"
+}
+
+test "a name that only looks like a numbered one is free" {
+  expect names_in(counted("A*2 A-3* A-01* a-1* B* B-1*2")) == "A-1 A-2 A-3 A-01 a-1 B B-1-1 B-1-2"
+}
+
+test "an excerpt changes just the quantity, and only of a line that loses some pallets" {
+  top = "\u{feff}ID; Quantity ;length_mm;width_mm;weight_kg;stop\r\n"
+  (a, b, c) = ("\"Å;\"\"4\"; +04 ;04;4;4; 4 \r\n", "=B,1;\"3\";3;3;3;\"3\"\r\n", "C;;1;1;1;1\r\n")
+  sheet = parse(top + a + b + c)
+  expect sheet.excerpt(_ => true) == top + a + b + c
+  expect sheet.excerpt(pallet => pallet.stop == 4) == top + a
+  expect sheet.excerpt(pallet => not pallet.id.ends_with("-1") and not pallet.id.ends_with("-2"))
+    == top + "\"Å;\"\"4\";2;04;4;4; 4 \r\n" + "=B,1;\"1\";3;3;3;\"3\"\r\n" + c
 }

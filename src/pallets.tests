@@ -194,3 +194,112 @@ test "an excerpt changes just the quantity, and only of a line that loses some p
   expect sheet.excerpt(pallet => not pallet.id.ends_with("-1") and not pallet.id.ends_with("-2"))
     == top + "\"Å;\"\"4\";2;04;4;4; 4 \r\n" + "=B,1;\"1\";3;3;3;\"3\"\r\n" + c
 }
+
+// These ids are chosen to clash with each other's pallets, and to have every separator in them.
+table LikelyId | written: Str {
+  plain        | "A"
+  first        | "A-1"
+  third        | "A-3"
+  nested       | "A-1-2"
+  padded       | "A-01"
+  other        | "B"
+  odd          | "Å,;|\" 1"
+}
+
+type SmallCount = Int where 1 <= it <= 12
+
+data Entry { id: LikelyId, count: SmallCount?, is_fixed: Bool }
+
+// The ticket's rule, with nothing taken from the code.
+fn Entry.names(self) -> List<Text> {
+  count = @count else 1
+  var names = List<Text>()
+  for number in 1..=count {
+    names.push(if count == 1 { @id.written } else { "{@id.written}-{number}" })
+  }
+
+  names
+}
+
+// Returns the entry's line under one id, without a quantity. Each `at` gives different cells.
+fn Entry.cells(self, id: Str, at: Int) -> List<Text> {
+  ["\"{id.replace("\"", "\"\"")}\"", "{10 + at}", "{20 + at}", "{30 + at}", "{1 + at}"]
+    + if @is_fixed { ["no", "\"SO,;|{at}\"", "{40 + at}"] } else { ["", "", ""] }
+}
+
+const headings: List<Text> = [
+  "id", "length_mm", "width_mm", "weight_kg", "stop", "can_turn", "order", "priority",
+]
+
+fn with_quantities(entries: [Entry], column: Size, separator: Str) -> Text {
+  var rows = [headings].map(row => row[..column] + ["quantity"] + row[column..])
+  for at, entry in entries {
+    var cells = entry.cells(entry.id.written, at)
+    cells.insert(column, entry.count.map(count => "{count}") else "")
+    rows.push(cells)
+  }
+
+  rows.map(row => row.join(separator)).join("\n")
+}
+
+fn on_a_line_each(entries: [Entry]) -> Text {
+  var rows: List<List<Text>> = [headings]
+  for at, entry in entries {
+    for name in entry.names() { rows.push(entry.cells(name, at)) }
+  }
+
+  rows.map(row => row.join(",")).join("\n")
+}
+
+fn clashes(entry: Entry, earlier: [Entry]) -> Bool {
+  earlier.any(other => {
+    other.id == entry.id
+      or other.names().any(name => name == entry.id.written or entry.names().has(name))
+      or entry.names().has(other.id.written)
+  })
+}
+
+// Returns the entries that clash with none that was kept before them, and at least one.
+fn acceptable(first: Entry, others: [Entry]) -> List<Entry> {
+  var kept: List<Entry> = [first]
+  for entry in others {
+    if not clashes(entry, kept) { kept.push(entry) }
+  }
+
+  kept
+}
+
+test "a list with quantities is read as its pallets on a line each, unless two lines clash" (
+  first: Entry,
+  others: List<Entry>,
+  last: Entry,
+) {
+  entries = acceptable(first, others) + [last]
+  list = with_quantities(entries, each(0, 3, 8), each(",", ";", "\t", "|"))
+  if clashes(last, entries[..entries.size - 1]) {
+    expect refusal(list).starts_with("line {entries.size + 1}: {last.id.written}")
+    expect refusal(list).ends_with(" is listed twice")
+  } else {
+    expect parse(list).pallets == parse(on_a_line_each(entries)).pallets
+  }
+}
+
+test "an excerpt is a valid list with as many of each line's pallets as were kept" (
+  first: Entry,
+  others: List<Entry>,
+  choices: [Bool; 7],
+) {
+  (column, separator) = (each(0, 3, 8), each(",", ";", "\t", "|"))
+  sheet = parse(with_quantities(acceptable(first, others), column, separator))
+  var kept = List<Pallet>()
+  for at, pallet in sheet.pallets {
+    if at == 0 or choices[at % choices.size] { kept.push(pallet) }
+  }
+
+  excerpt = sheet.excerpt(pallet => kept.has(pallet))
+  expect parse(excerpt).pallets.map(pallet => Pallet { ..pallet, id: "" })
+    == kept.map(pallet => Pallet { ..pallet, id: "" })
+
+  // Each line has its own stop.
+  expect excerpt.lines().size == 1 + stops(kept).size
+}

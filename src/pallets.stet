@@ -79,6 +79,12 @@ fn parse_quantity(cell: Str) -> Quantity? {
 
 // Returns the pallets that a line stands for.
 fn like_pallets(model: Pallet, quantity: Quantity) -> List<Pallet> {
+  claim result.size == quantity
+  claim every pallet in result { Pallet { ..pallet, id: model.id } == model }
+  claim every at in 0..result.size {
+    result[at].id == if quantity == 1 { model.id } else { "{model.id}-{at + 1}" }
+  }
+
   if quantity == 1 { return [model] }
   List.filled_by(quantity, at => Pallet { ..model, id: "{model.id}-{at + 1}" })
 }
@@ -134,8 +140,19 @@ fn Sheet.with_quantity(self, line: Str, quantity: Int) -> Text {
   }
 }
 
+spec fn have_different_names(pallets: [Pallet]) -> Bool {
+  every j in 0..pallets.size {
+    every i in 0..j { pallets[i].id != pallets[j].id }
+  }
+}
+
 // Adds a line's id, or the name of one of its pallets, to those that are taken.
 fn reserve_name(edit taken: Set<Text>, name: Str, line_number: Int) {
+  claim fails == (old taken).has(name)
+  claim every other: Text {
+    taken.has(other) == (other == name or (old taken).has(other))
+  }
+
   if taken.has(name) {
     fail BadList { message: "line {line_number}: {name} is listed twice" }
   }
@@ -143,9 +160,30 @@ fn reserve_name(edit taken: Set<Text>, name: Str, line_number: Int) {
   taken.add(name)
 }
 
+fn reserve_names(edit taken: Set<Text>, pallets: [Pallet], line_number: Int) {
+  claim every name in old taken { taken.has(name) }
+  claim if succeeds {
+    have_different_names(pallets)
+      and every pallet in pallets { taken.has(pallet.id) and not (old taken).has(pallet.id) }
+  }
+
+  for at, pallet in pallets {
+    invariant every name in old taken { taken.has(name) }
+    invariant have_different_names(pallets[..at])
+    invariant every i in 0..at {
+      taken.has(pallets[i].id) and not (old taken).has(pallets[i].id)
+    }
+
+    reserve_name(edit taken, pallet.id, line_number)
+  }
+}
+
 // Reads a pallet list, which has a header and then a line for each pallet, or for several like
 // ones.
 pub fn parse(source: Str) -> Sheet {
+  // The crew tells pallets apart by name, and so does `--fill` if they have no order.
+  claim if succeeds { have_different_names(result.pallets) }
+
   text = with_blank_lines_emptied(source)
   separator = csv.guess_separator(text)
   var reader = csv.named_reader(text, separator)
@@ -174,6 +212,8 @@ pub fn parse(source: Str) -> Sheet {
 
   var pallets = List<Pallet>(), lines = List<WrittenLine>(), names = Set<Text>()
   while reader.next() {
+    invariant have_different_names(pallets) and every pallet in pallets { names.has(pallet.id) }
+
     if reader.row.all(cell => cell.is_blank()) { continue }
     line = reader.decode<Line>(options)
 
@@ -202,10 +242,9 @@ pub fn parse(source: Str) -> Sheet {
 
     Line { id, length_mm, width_mm, weight_kg, stop, order: order_name, .. } = take line
     model = Pallet { id, length_mm, width_mm, weight_kg, stop, can_turn, order_name, priority }
-    for pallet in like_pallets(model, quantity) {
-      if quantity > 1 { reserve_name(edit names, pallet.id, reader.line) }
-      pallets.push(pallet)
-    }
+    added = like_pallets(model, quantity)
+    if quantity > 1 { reserve_names(edit names, added, reader.line) }
+    pallets += added
   }
 
   if pallets.is_empty() { fail BadList { message: "no pallets are listed" } }

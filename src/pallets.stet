@@ -104,7 +104,7 @@ fn with_blank_lines_emptied(source: Str) -> Text {
   lines.map(line => if line.trim_chars(filler).is_empty() { "" } else { line }).join("\n")
 }
 
-// It stands for `quantity` of its sheet's pallets, beginning at `first`.
+// A line stands for `quantity` of its sheet's pallets, beginning at `first`.
 data WrittenLine { text: Text, first: Size, quantity: Quantity }
 
 // A pallet list, with its header and its lines as they were written.
@@ -167,15 +167,7 @@ fn reserve_names(edit taken: Set<Text>, pallets: [Pallet], line_number: Int) {
       and every pallet in pallets { taken.has(pallet.id) and not (old taken).has(pallet.id) }
   }
 
-  for at, pallet in pallets {
-    invariant every name in old taken { taken.has(name) }
-    invariant have_different_names(pallets[..at])
-    invariant every i in 0..at {
-      taken.has(pallets[i].id) and not (old taken).has(pallets[i].id)
-    }
-
-    reserve_name(edit taken, pallet.id, line_number)
-  }
+  for pallet in pallets { reserve_name(edit taken, pallet.id, line_number) }
 }
 
 // Reads a pallet list, which has a header and then a line for each pallet, or for several like

@@ -60,17 +60,22 @@ The second takes those four, and its page ends with `LEFT BEHIND: none`.
    with "for just the orders that must go". If nothing was taken, you get the whole list's.
 
 `--rest FILE` holds your header and the waiting pallets' lines, in your list's order. It replaces an
-existing FILE, but never an input, and a refusal leaves it untouched.
+existing FILE, but never an input, and a refusal leaves it untouched. If only some of a line's pallets
+wait, the line is there once, with their number as its `quantity`.
 
 Sixty pallets in twenty orders usually take 1 to 15 seconds on four cores, and up to three times that
 on one. Each search that gives up takes a second or so. The slowest dock that we could make took 90
 seconds: several urgent orders of mixed sizes nearly fit, and got another chance after each of ten
-cartons.
+cartons. Pallets with no `order` are tried one by one, so a line of 100 light ones, of which 32 fit
+on the floor, took 30 seconds.
 
 ## What it leaves to you
 - **With `--fill`, urgency decides, so this needn't be the heaviest possible load.** One light, urgent
   order may keep out a heavy one that would have filled the truck. Orders are added one at a time, so
   two that only balance each other may both wait.
+- **A line that's split between two trucks is numbered afresh on the second.** If `RESIN-18` to
+  `RESIN-20` wait, the `--rest` file has `RESIN` with a quantity of 3, and the second truck's page
+  calls them `RESIN-1` to `RESIN-3`. Give the line an `order` to keep it together.
 - **Any pallet is taken to hold any other,** since a weight doesn't tell its strength. A 20 kg carton
   with a brace behind it counts as holding 3,000 kg, so check that light freight can take the push.
 - **An axle has no least weight unless you give `min_kg`.** Freight behind the rear axles lifts the
@@ -82,17 +87,19 @@ cartons.
 ## The files
 Lengths are whole millimeters, up to 100,000, and weights are whole kilograms, up to 1,000,000.
 
-**The pallets** are a CSV file with a line for each, as in [examples/pallets.csv](examples/pallets.csv).
+**The pallets** are a CSV file with a line for each, as in [examples/pallets.csv](examples/pallets.csv),
+or one line for several like ones.
 
 | Column | Meaning |
 |-|-|
-| `id` | A name that no other pallet has. |
+| `id` | A name that no other line has, as its id or for one of its pallets. |
 | `length_mm`, `width_mm` | Its footprint. The length runs along the trailer, unless it's turned. |
-| `weight_kg` | Taken to be centered on the footprint. |
+| `weight_kg` | One pallet's weight, taken to be centered on the footprint. |
 | `stop` | 1 or more. The lowest is delivered first. |
 | `can_turn` | Optional. `no` keeps it straight, and `yes` or a blank lets it turn. |
 | `order` | Optional. With `--fill`, pallets with the same name go together or wait together, even for different stops. A blank makes the pallet an order of its own. |
 | `priority` | Optional. With `--fill`, `must` is most urgent, then 1, 2 and so on, and a blank is last. An order is as urgent as its most urgent pallet. |
+| `quantity` | Optional. How many pallets the line stands for, from 1 to 100. A blank means 1, and a single pallet keeps its id. `COIL` with 3 gives `COIL-1`, `COIL-2` and `COIL-3`, just as if each had its own line there. |
 
 **The truck** is a JSON file, as in [examples/truck.json](examples/truck.json). Positions are
 measured back from the inside of the trailer's front wall, to the middle of a group of axles.
@@ -151,10 +158,15 @@ measured back from the inside of the trailer's front wall, to the middle of a gr
   and one for each pallet, with its id, stop, weight, position, sides and turn. Lining those rows
   up under their headings is only tested, and so is the text from `LEFT BEHIND` on.
 
+**Proved of the list,** once a line's cells have been read: they're made into just `quantity` pallets,
+which are alike but for their names, and are named as above. No two pallets in a list share a name.
+
 The proofs are about runs that finish. They don't rule out a crash.
 
 **Only tested:**
-- Reading the files, and writing the `--rest` file.
+- Reading the files, and writing the `--rest` file. That includes that a list with quantities gives
+  the same pallets, in the same order, as one with a line for each, and so the same page; that just
+  the lines whose ids or names clash are refused; and that `--rest` counts each line's waiting pallets.
 - The page as a whole. A test reads the printed text back, and checks it against the truck and the
   list with its own arithmetic: that the hole and the positions give the weights, that the pallets
   can be loaded in that order and leave at their stops, that a crew which follows the list of

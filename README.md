@@ -135,31 +135,36 @@ measured back from the inside of the trailer's front wall, to the middle of a gr
     order is left behind. If the whole list gets a plan, nothing waits.
   - An order waits only if the search refuses it together with the final load, and its reason is that
     refusal. It's called impossible only if that is.
-  - Orders are lined up with none behind a less urgent one, and each step takes the first in line
-    that gets a plan. A search is put off only for a load that can't fit on the floor.
-  - The order of equals, that the line stays in order from step to step, and that a refusal comes
-    only when no order could be taken, are only tested, against a plain version of the four steps.
-- **The braces,** for a crew that fits each one that's found, and loses it when either end leaves or
-  a delivery runs into it. A pallet counts as stopped by a wall, the door, or a pallet that meets a
-  fifth of the shorter one's side.
-  - If, on any leg, a pallet could slide straight ahead, back or sideways by more than `max_gap_mm`,
-    a brace of that size is in that gap. No wide gap is found for a leg that doesn't need it.
+  - At the start, no order is in line behind a less urgent one. Each step takes the first in line
+    that gets a plan.
+  - The rest of "urgency decides" is only tested: that the line stays in order from step to step,
+    which of equals is ahead, and that you're refused only when no order could be taken.
+- **The braces,** if the crew fits every one. A brace counts until a pallet at either end leaves, or
+  it's taken out for a delivery. A pallet counts as stopped by a wall, the door, or another pallet if
+  the two meet along at least a fifth of the shorter of their facing sides.
+  - **It isn't proved that there's room to fit a brace.** Its gap may cross another brace, or a pallet
+    that meets less than that fifth. Rarely, such a pallet blocks the brace's whole width.
+  - On every leg, a gap has a brace of its size if a pallet could slide straight ahead, back or
+    sideways into it by more than `max_gap_mm`.
   - On no leg can a pallet move more than `max_gap_mm` in any of those four directions, even by
     pushing others.
-  - A narrow gap is braced only if it's the widest open one in a line that stops a pallet, and the
-    braces before it still let that pallet go too far. Of equals, it's the one nearest the front
-    wall or the left wall.
+  - A gap is braced only if a pallet could slide too far into it, or it's in a line of gaps that add
+    up to too much. In such a line the widest open gap is braced, and of equals, the one nearest the
+    front wall or the left wall.
   - The braces to put back at a stop are just those that lie between the door and a pallet for that
     stop, and whose ends both stay aboard.
   - Printing and shading the braces that were found, their order, and that none is listed twice for
     a stop or while it's in, are only tested.
-- **The page.** What's printed is the page of the plan that passed the check. It names that plan's
-  hole, by number and position. Its tables are given a row for each leg, with that leg's weights,
-  and one for each pallet, with its id, stop, weight, position, sides and turn. Lining those rows
-  up under their headings is only tested, and so is the text from `LEFT BEHIND` on.
+- **The page.** It's for the plan that passed the check, and names that plan's hole, by number and
+  position. Each leg has a row with its weights, and each pallet has one with its id, stop, weight,
+  position, sides and turn. Lining those rows up under their headings is only tested, and so is the
+  text from `LEFT BEHIND` on.
 
-**Proved of the list,** once a line's cells have been read: they're made into just `quantity` pallets,
-which are alike but for their names, and are named as above. No two pallets in a list share a name.
+**Proved of the list:** it's accepted only if no two of its pallets share a name.
+
+**Partly proved:** a line stands for `quantity` like pallets, named as above. The step that copies
+and names them is proved. That it's given your line's own count, sizes and weight, and that every
+copy reaches the list, is only tested.
 
 The proofs are about runs that finish. They don't rule out a crash.
 
@@ -176,7 +181,7 @@ The proofs are about runs that finish. They don't rule out a crash.
 - That the search finds a plan where there is one. It's tried on loads that were built around a
   known plan, in rows or in lanes, with 5 kg and no floor to spare. It may miss one, most often where
   long freight has to fill the floor in lanes, and it doesn't promise the fewest braces. It's proved
-  to run at least 8 rounds for each unit of `--effort`, but not that they help.
+  that each unit of `--effort` gets its own rounds of searching, but not that they help.
 - How near a search that gave up says that it came. Only one step is proved: the axle that's picked
   from a try is the one that's furthest outside its limits on any leg, by that many kilograms.
 

@@ -70,3 +70,65 @@ the crew gets an instruction that it can't follow, but nothing is left loose.
 - `--rest` as a link or a hard link to an input, a dangling link, a folder and a device; a list from a
   pipe; and a page sent to a full disk.
 - A truck with no `min_kg`, with heavy pallets at the door. That gap is settled, and README.md warns of it.
+
+## 2027-01-09, second review, at d0f3714
+Two more ways for `--fill` to be slow were found, and no wrong answer. The code is as the first review
+had it, so its two bugs are still open. Inputs use examples/truck.json and this header. Times are on
+four cores, and varied about twofold from run to run:
+
+    id,length_mm,width_mm,weight_kg,stop,priority,quantity
+
+### Bug 3. `--fill` takes minutes to leave one carton behind, though no search gives up
+    A,400,300,75,1,,100
+    B,400,300,75,1,,100
+    C,400,300,75,1,,85
+
+- **Right answer:** the same page, in seconds. With 84 for `C`, `--fill` prints the very same plan in
+  0.7 s. With 85 and no `--fill`, the list is called impossible at once.
+- **What it did:** it printed nothing for **100 to 108 s**, and then left just `C-85` behind. With 100
+  for `C`, it took 181 s.
+
+This is akin to bug 1, but needs its own test: only one pallet waits, and its refusal takes no time.
+README.md warns that such pallets are tried one by one, but gives 30 s, and 90 s for the slowest dock.
+
+### Bug 4. `--fill` takes a minute or two to say that the `must` orders don't fit
+    M,1219,1016,400,1,must,31
+    P,1200,800,300,2,,100
+
+- **Right answer:** the same refusal, in a second or two, as it's given for the `M` line alone. The
+  floor takes only 30 of `M`, so no other order could help, and the refusal says nothing of them.
+- **What it did:** it printed nothing for **48 to 54 s**, and then exited 3 with `for just the orders
+  that must go, no plan was found: the best try was 256 mm too long for the floor`. With `P` as 100
+  lines of different weights and stops, it took 121 s, so this isn't only about like pallets.
+
+It's the milder of the two. No order is taken, so no second chance is involved.
+
+### For the owner to decide
+1. **May a miss of the search cost a second truck?** README.md says that the search may miss a plan,
+   most often for long freight in lanes. It also misses some nearly full floors of small pallets that
+   go in plain rows, one product to a row. `A,800,600,60,1,,32` and `B,1000,600,500,2,,35` get exit 3,
+   and `--fill` leaves `B-35` behind, but `--effort 10` loads all 67 in 3 s. The page does suggest a
+   higher `--effort`. One list of 118 pallets, on a European trailer, was said to be 1,487 kg over on
+   the drive axles, where plain rows leave 800 kg to spare.
+2. **Should a no-break space make another order?** Names are matched exactly, as NOTES.md says, but
+   plain spaces around them are dropped. Give three 9,000 kg pallets the order `SO-1`, the last with a
+   no-break space (U+00A0) after it, as text pasted from a web page can have. `--fill` sends two and
+   leaves `C (order SO-1 )` behind, so the customer's order is split with no warning.
+3. **Should `--rest` refuse the file that the page goes to?** With `--rest out.txt > out.txt`, it exits
+   0, and out.txt holds only the next truck's list. The page is lost, though a rerun gives it again.
+
+### What else was tried, with no bug found
+- **Whether a plan is found where there is one,** on the example truck and on a European trailer with
+  fixed axles. About 10,800 lists were each known to have a plan, by separate arithmetic: tight loads
+  in plain rows, heavy freight in two lanes with their own stops, and floors full of cartons. None was
+  called impossible. Thirteen got exit 3 (question 1), and each of those had over 60 pallets.
+- **The steps of `--fill`,** replayed from the ticket by plain runs of the program on 2,016 small docks
+  with orders, priorities and quantities. The page, the reasons, the refusal and the exit code matched
+  every time.
+- **The diagram** of 1,509 plans, read back against the loading order and the braces. Every pallet was
+  drawn once and in the right order, and every brace at departure was shaded. The distance beside a
+  pallet's front edge can be 900 mm off, but README.md says to measure from the loading order.
+- **Numbers that could be misread,** such as `2.000`, `"1,900"` and `1E+03`, and a truck's file with
+  nulls, fractions, quoted numbers or a repeated name. Each was refused. `1900.0` is read as 1,900.
+- An interrupt during `--fill`, four runs that save one `--rest` file at once, that file's mode, a closed
+  standard output, one to four cores, a `max_gap_mm` of 0, and 3,000 cartons without `--fill` (10 s).

@@ -681,3 +681,42 @@ test "--help gives the quantity column" with scenarios {
     expect run_command("--help").stdout.contains("stop [can_turn, order, priority, quantity]")
   })
 }
+
+const named_header = "id,length_mm,width_mm,weight_kg,stop,order\n"
+
+test "an order waits whole, whichever spaces its name was typed with" with scenarios {
+  with_examples(() => {
+    order = "A,3000,2400,9000,1,\u{a0}SO\u{a0}1\nB,3000,2400,9000,1,SO 1\n"
+      + "C,3000,2400,9000,1,SO\u{202f}1 \u{3000}\n"
+    write_file("dock", named_header + order + "D\u{a0},1200,1000,500,1,\n")
+    expect run_command("truck dock --fill --rest rest").stdout
+      == run_on("D,1200,1000,500,1,\n").stdout + """
+
+        LEFT BEHIND: 3 pallets, 27,000 kg
+        A, B, C (order SO 1), 27,000 kg
+          with it, no plan is possible: the vehicle would weigh 42,350 kg, and its limit is 36,250 kg
+
+        """
+    expect read_file("rest") == named_header + order
+  })
+}
+
+test "pallets whose order is only a no-break space aren't tied together" with scenarios {
+  with_examples(() => {
+    left_behind = """
+      LEFT BEHIND: 1 pallet, 9,000 kg
+      C, 9,000 kg
+        with it, no plan is possible: the vehicle would weigh 41,850 kg, and its limit is 36,250 kg
+
+      """
+    dock = ["A", "B", "C"].map(id => "{id},3000,2400,9000,1,,\u{a0},\n").join("")
+    expect_filled(dock, "A B", left_behind)
+  })
+}
+
+test "an id with a no-break space after it is the same id" with scenarios {
+  with_examples(() => {
+    expect run_on("A,1200,1000,500,1,\nA\u{a0},1200,1000,500,1,\n")
+      == refusal(2, "list: line 3: A is listed twice")
+  })
+}

@@ -303,3 +303,62 @@ test "an excerpt is a valid list with as many of each line's pallets as were kep
   // Each line has its own stop.
   expect excerpt.lines().size == 1 + stops(kept).size
 }
+
+// Unicode's category Zs.
+const spaces = " \u{a0}\u{1680}\u{2000}\u{2001}\u{2002}\u{2003}\u{2004}\u{2005}\u{2006}\u{2007}\u{2008}\u{2009}\u{200a}\u{202f}\u{205f}\u{3000}"
+
+type WhichSpace = Int where 0 <= it < 17
+type Keystroke = letter | tab | space(WhichSpace)
+
+fn typed(name: [Keystroke], is_plain: Bool) -> Text {
+  name
+    .map(key => match key {
+      :letter => "A"
+      :tab => "\t"
+      :space(which) => if is_plain { " " } else { "{spaces.char_list()[which]}" }
+    })
+    .join("")
+}
+
+test "a list is read, or refused, as it would be with plain spaces in its names" (
+  names: List<([Keystroke; 3], [Keystroke; 3], SmallCount)>,
+) {
+  [pasted, plain] = [false, true].map(is_plain => {
+    "id,order,quantity,length_mm,width_mm,weight_kg,stop\n"
+      + names
+        .map(
+          ((id, order, count)) => "{typed(id, is_plain)},{typed(order, is_plain)},{count},1,1,1,1\n"
+        )
+        .join("")
+  }) else panic("there are two lists")
+
+  expect refusal(pasted) == refusal(plain)
+  if refusal(plain) == "accepted" {
+    expect parse(pasted).pallets == parse(plain).pallets
+    expect parse(pasted).excerpt(_ => true) == pasted
+  }
+}
+
+test "each space is dropped at a name's ends, and is a plain one inside it" {
+  space = each(spaces.char_list())
+  name = "{space}A{space}{space}1{space}"
+  listed = parse("{order_header}{name},1,1,1,1,{name},\nB,1,1,1,1,{space},\n").pallets
+  expect listed.map(pallet => (pallet.id, pallet.order_name)) == [("A  1", "A  1"), ("B", "")]
+  expect refusal("{order_header}{space},1,1,1,1,,\n") == "id: can't be blank, on line 2"
+}
+
+test "any other character in a name is kept, even an invisible one" (drawn: Char) {
+  c = each(drawn, '\u{ad}', '\u{180e}', '\u{200b}', '\u{2060}', '\u{2800}', '\u{feff}')
+  if spaces.contains("{c}") or c.is_unsafe_to_print() or c is '"' { return }
+
+  name = "{c}A{c}"
+  pallet = parse("{order_header}\"{name}\",1,1,1,1,\"{name}\",\n").pallets[0]
+  expect pallet.id == name and pallet.order_name == name
+}
+
+test "no other column takes a no-break space for a plain one" {
+  var cells: List<Text> = ["A", "X", "1", "1", "1", "1", "no", "must", "2"]
+  cells[each(2..cells.size)] += "\u{a0}"
+  top = "id,order,length_mm,width_mm,weight_kg,stop,can_turn,priority,quantity\n"
+  expect refusal(top + cells.join(",")).contains("line 2")
+}

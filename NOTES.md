@@ -21,7 +21,8 @@
    even by pushing others.
 10. A narrow gap is braced only in a line whose gaps add up to too much.
 11. Every brace that comes out for a delivery, and whose ends stay aboard, is listed to be put back.
-12. No order is split, and no `must` order is left behind.
+12. No order is split, whichever kind of space its name was typed with, and no `must` order is left
+    behind.
 13. An order waits only if it gets no plan together with the final load, and is called impossible
     only if that is.
 14. A list with quantities gets the same page as those pallets on a line each.
@@ -64,8 +65,8 @@
   with no pallets.
 - The CSV's columns may be in any order and any case, and be separated by commas, semicolons, tabs
   or bars. A line that has only spaces and separators is skipped, even above the header.
-- An order's name is matched exactly, as an id is, so `so-1` isn't `SO-1`. A pallet with no order
-  doesn't join an order that's named like its id.
+- Spaces inside a name aren't merged, so two don't match one. A pallet with no order doesn't join
+  an order that's named like its id.
 - A priority's number is digits, with or without a `+`, and may be as large as a stop's. A
   quantity is written the same way, so `+03` is 3, and `3.0` is refused.
 - A line's id is taken even if its pallets are numbered. If a line repeats several names, the refusal

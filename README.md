@@ -101,6 +101,11 @@ or one line for several like ones.
 | `priority` | Optional. With `--fill`, `must` is most urgent, then 1, 2 and so on, and a blank is last. An order is as urgent as its most urgent pallet. |
 | `quantity` | Optional. How many pallets the line stands for, from 1 to 100. A blank means 1, and a single pallet keeps its id. `COIL` with 3 gives `COIL-1`, `COIL-2` and `COIL-3`, just as if each had its own line there. |
 
+In an `id` or an `order`, every Unicode space (category Zs), such as a no-break space, counts as a
+plain one. It's dropped at either end, and inside a name it's matched and printed as a plain space.
+All other characters are matched exactly, even invisible ones. So `so-1` isn't `SO-1`, and nor is
+`SO-1` with a zero-width space (U+200B) after it.
+
 **The truck** is a JSON file, as in [examples/truck.json](examples/truck.json). Positions are
 measured back from the inside of the trailer's front wall, to the middle of a group of axles.
 
@@ -171,7 +176,8 @@ The proofs are about runs that finish. They don't rule out a crash.
 **Only tested:**
 - Reading the files, and writing the `--rest` file. That includes that a list with quantities gives
   the same pallets, in the same order, as one with a line for each, and so the same page; that just
-  the lines whose ids or names clash are refused; and that `--rest` counts each line's waiting pallets.
+  the lines whose ids or names clash are refused; that every kind of space in a name is read as a
+  plain one; and that `--rest` counts each line's waiting pallets.
 - The page as a whole. A test reads the printed text back, and checks it against the truck and the
   list with its own arithmetic: that the hole and the positions give the weights, that the pallets
   can be loaded in that order and leave at their stops, that a crew which follows the list of

@@ -1,5 +1,6 @@
 // The freight, as the pallet list describes it.
 import csv
+import unicode
 import ./truck { Length, heaviest_kg }
 
 pub type Weight = Int where 1 <= it <= heaviest_kg
@@ -57,9 +58,21 @@ data Line {
 Line is csv.Csv
 
 type Id = Text
-  where not it.is_empty(), "can't be blank", is_printable(it), "can't have a control character"
+  where not name_in(it).is_empty(), "can't be blank",
+    is_printable(name_in(it)), "can't have a control character"
 
-type OrderName = Text where is_printable(it), "can't have a control character"
+type OrderName = Text where is_printable(name_in(it)), "can't have a control character"
+
+// Pasted text has spaces that look like the plain one, so they're all read as that, and trimmed as
+// it is in any cell.
+fn name_in(cell: Str) -> Text {
+  var plain = ""
+  for c in cell.chars {
+    plain.push_char(if unicode.category(c) is :space_separator { ' ' } else { c })
+  }
+
+  plain.trim_chars(padding)
+}
 
 fn is_printable(name: Str) -> Bool {
   not name.chars.any(c => c.is_unsafe_to_print() or c is '\n' | '\t')
@@ -96,6 +109,7 @@ BadList is Shown {
 }
 
 const byte_order_mark = "\u{feff}"
+const padding = ascii_set(" \t")
 const filler = ascii_set(" \t,;|")
 
 // The CSV reader only skips a line with nothing on it. The lines stay, to keep their numbers.
@@ -208,9 +222,10 @@ pub fn parse(source: Str) -> Sheet {
 
     if reader.row.all(cell => cell.is_blank()) { continue }
     line = reader.decode<Line>(options)
+    (id, order_name) = (name_in(line.id), name_in(line.order))
 
     // The id is taken even if no pallet has it, since an excerpt may bring its quantity down to 1.
-    reserve_name(edit names, line.id, reader.line)
+    reserve_name(edit names, id, reader.line)
 
     can_turn = match line.can_turn.lower_ascii() {
       "" | "yes" => true
@@ -232,7 +247,7 @@ pub fn parse(source: Str) -> Sheet {
       quantity,
     })
 
-    Line { id, length_mm, width_mm, weight_kg, stop, order: order_name, .. } = take line
+    Line { length_mm, width_mm, weight_kg, stop, .. } = take line
     model = Pallet { id, length_mm, width_mm, weight_kg, stop, can_turn, order_name, priority }
     added = like_pallets(model, quantity)
     if quantity > 1 { reserve_names(edit names, added, reader.line) }

@@ -228,6 +228,60 @@ test "narrow gaps add up lengthwise, and a brace is put back at a later stop" wi
   })
 }
 
+// #6 stands across the 100 mm that #2 and #7 have in common.
+test "no lengthwise brace is listed through a pallet" with scenarios {
+  with_examples(() => {
+    list = spelled_out("A-#,600,400,200,2,no", 4)
+      + spelled_out("B-#,500,1100,600,1,no", 3)
+      + "C,1100,1100,600,3,\n"
+    expect braces_for(list) == """
+      At departure:
+           500 mm  lengthwise  between #2 and #6
+         1,000 mm  lengthwise  between #3 and #7
+         1,000 mm  lengthwise  between #4 and #7
+        13,900 mm  lengthwise  between #7 and the door
+        13,800 mm  lengthwise  between #8 and the door
+           200 mm  sideways    between #2 and #3
+         1,000 mm  sideways    between #6 and the right wall
+           300 mm  sideways    between #8 and #7
+      After stop 1, add:
+        15,400 mm  lengthwise  between #2 and the door
+        15,400 mm  lengthwise  between #3 and the door
+        15,400 mm  lengthwise  between #4 and the door
+        14,300 mm  lengthwise  between #5 and the door
+         2,100 mm  sideways    between #5 and the right wall
+      After stop 2, add:
+        14,900 mm  lengthwise  between #1 and the door
+         1,400 mm  sideways    between #1 and the right wall
+      """
+  })
+}
+
+// #7 stands across the 100 mm that #9 and #8 have in common.
+test "no sideways brace is listed or shaded through a pallet" with scenarios {
+  with_examples(() => {
+    list = spelled_out("A-#,2400,400,50,1,no", 4)
+      + spelled_out("B-#,500,1100,200,1,no", 2)
+      + "C,600,400,600,3,\n"
+      + spelled_out("D-#,800,600,200,1,no", 3)
+    expect braces_for(list) == """
+      At departure:
+         1,500 mm  lengthwise  between #6 and #9
+        13,100 mm  lengthwise  between #7 and the door
+        12,400 mm  lengthwise  between #9 and the door
+        12,300 mm  lengthwise  between #10 and the door
+         1,300 mm  sideways    between #9 and #10
+      After stop 1, add:
+        15,600 mm  lengthwise  between #1 and the door
+         1,900 mm  sideways    between #1 and the right wall
+      """
+    expect run_on(list).stdout.contains("""
+        2,800 +---------+-+       |         |       #8 stop 1       |
+        2,900 | #9 stop 1 |:::::::+---------+-------+---------------+
+      """)
+  })
+}
+
 // A longer search finds a better plan for this list. If a change to the search makes the two plans
 // alike, find another list.
 test "--effort sets how long the search runs, and is 1 unless it's given" with scenarios {

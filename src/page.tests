@@ -243,9 +243,14 @@ fn possible_braces(
     if row.stop > after_stop and mm >= 0 and holds { stoppers.push((at, mm)) }
   }
 
-  stoppers.map(((stopper, mm)) => {
+  braces = stoppers.map(((stopper, mm)) => {
     (before, after) = if is_onward { (some(moving), stopper) } else { (stopper, some(moving)) }
     Brace { is_lengthwise, before, after, mm }
+  })
+
+  // A wall always holds. Two pallets don't if others leave none of their shared width clear.
+  braces.filter(brace => {
+    brace.before is none or brace.after is none or brace.has_room(rows, after_stop)
   })
 }
 
@@ -353,6 +358,23 @@ fn Brace.extent(self, rows: [Row], is_lengthwise: Bool) -> (Int, Int) {
   (ends.map(end => end.0).sorted().reversed()[0], ends.map(end => end.1).sorted()[0])
 }
 
+// Whether a brace could be fitted, if it were only a millimeter wide. If so, one fits at the near
+// edge of its place, or just past a pallet.
+fn Brace.has_room(self, rows: [Row], after_stop: Int) -> Bool {
+  (start, end) = @extent(rows, @is_lengthwise)
+  (near, far) = @extent(rows, not @is_lengthwise)
+  taken = rows
+    .filter(row => {
+      (from, to) = row.extent(@is_lengthwise)
+      row.stop > after_stop and from < end and start < to
+    })
+    .map(row => row.extent(not @is_lengthwise))
+
+  ([near] + taken.map(((_, to)) => to)).any(mm => {
+    near <= mm < far and not taken.any(((from, to)) => from <= mm < to)
+  })
+}
+
 fn Brace.bars(self, rows: [Row], leaving: Row) -> Bool {
   (_, rear) = @extent(rows, is_lengthwise: true)
   (left, right) = @extent(rows, is_lengthwise: false)
@@ -377,6 +399,10 @@ fn expect_braces(text: Str, truck: Truck, rows: [Row], legs: [Int]) {
     fitted.retain(brace => not taken_out.has(brace))
     expect listing.put_back.all(brace => taken_out.has(brace))
     expect taken_out.all(brace => listing.put_back.has(brace))
+
+    for brace in listing.wide + listing.narrow + listing.put_back {
+      expect brace.has_room(rows, after_stop)
+    }
 
     fitted += listing.put_back + listing.wide
     expect_wide_gaps(listing.wide, ways, fitted, truck.max_gap_mm)

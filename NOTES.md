@@ -27,6 +27,7 @@
     only if that is.
 14. A list with quantities gets the same page as those pallets on a line each.
 15. A `--rest` file stands for just the pallets that wait, and has each of my lines at most once.
+16. No listed brace has pallets standing across its whole width.
 
 ## Other rules that a user would notice
 - A limit is for a group of axles, as a scale and the law have it. A group's axles are taken to share
@@ -44,6 +45,8 @@
   others, only if no plan is found without that.
 - The space behind the last pallets counts as a gap, and so does what a delivery opens up. Each gap is
   listed on the leg that first needs its brace, and the diagram shows those at departure.
+- Whether two pallets hold each other is settled afresh on each leg. So once those between them have
+  left, their gap is braced if it's too wide, even if each has a brace to something further off.
 - A pallet that slides pushes each one that would hold it, until any line of them is tight against a
   wall or the door. A braced gap counts as closed while both its ends are aboard. While a pallet can
   go more than `max_gap_mm`, the widest open gap in the line that stops it is braced, and of equals

@@ -78,6 +78,10 @@ on the floor, took 30 seconds.
   calls them `RESIN-1` to `RESIN-3`. Give the line an `order` to keep it together.
 - **Any pallet is taken to hold any other,** since a weight doesn't tell its strength. A 20 kg carton
   with a brace behind it counts as holding 3,000 kg, so check that light freight can take the push.
+- **A brace's gap may be partly obstructed, or cross another brace.** It's listed if any of its width
+  is clear, even a millimeter, so the crew may have to fit a narrower one. If the pallets between two
+  others leave none of their shared width clear, those two don't hold each other, and each is braced
+  to the next thing that would.
 - **An axle has no least weight unless you give `min_kg`.** Freight behind the rear axles lifts the
   tractor, and a plan may leave 1,800 kg on drive axles that carry 5,600 kg empty. Give `min_kg` for
   the steer and drive axles.

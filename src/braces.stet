@@ -150,6 +150,22 @@ fn can_hold(a: Block, b: Block) -> Bool {
   5 * a.face.shared_with(b.face).size() >= min(a.face.size(), b.face.size())
 }
 
+// Whether the blocks that stand in a gap leave none of its width clear for a brace.
+fn is_blocked(gap: Gap, blocks: [Block]) -> Bool {
+  var edge = gap.face.start
+  while edge < gap.face.end {
+    blocker = blocks.first_where(one => one.crosses(gap.span, edge)) else return false
+    edge = blocker.face.end
+  }
+
+  true
+}
+
+// Whether a block stands on the line that runs along `span`, at `mm` in the other direction.
+fn Block.crosses(self, span: Span, mm: Int) -> Bool {
+  @span.start < span.end and span.start < @span.end and @face.start <= mm < @face.end
+}
+
 // The braces to fit before one leg.
 pub data Opening {
   after_stop: Int,
@@ -286,13 +302,23 @@ fn gaps_around(floor: Floor, one: Block, blocks: [Block], direction: Direction) 
   claim is_room_before(one, blocks, direction, result[0])
   claim is_room_after(one, blocks, direction, far_wall_of(floor, direction), result[1])
 
+  // Only these could hold it, or stand between it and one that does.
+  lane = blocks.filter(other => other.face.shared_with(one.face).size() > 0)
+
   span = one.span
   var before = gap_to_wall(floor, Way { direction, is_onward: false }, one)
   var after = gap_to_wall(floor, Way { direction, is_onward: true }, one)
-  for other in blocks {
+  for other in lane {
     if not can_hold(one, other) { continue }
-    if before.span.start < other.span.end <= span.start { before = between(other, one, direction) }
-    if span.end <= other.span.start < after.span.end { after = between(one, other, direction) }
+    if before.span.start < other.span.end <= span.start {
+      gap = between(other, one, direction)
+      if not is_blocked(gap, lane) { before = gap }
+    }
+
+    if span.end <= other.span.start < after.span.end {
+      gap = between(one, other, direction)
+      if not is_blocked(gap, lane) { after = gap }
+    }
   }
 
   [before, after]

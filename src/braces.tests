@@ -81,6 +81,44 @@ test "a brace that's in already isn't listed again when its gap becomes the near
   expect sideways(trip[1].wide) == []
 }
 
+// A crate and a carton have 40 mm in common, and another crate stands between them. It meets too
+// little of the first to hold it.
+fn with_crate_between(left: Int) -> List<Placed> {
+  [crate(0, 0, 500, 1_000, 2), crate(700, left, 500, 1_000, 1), crate(2_000, 960, 500, 200, 1)]
+}
+
+test "a brace stays if a millimeter of its width is clear, and otherwise goes to the next thing" {
+  expect found(with_crate_between(961), :lengthwise).has((0, 2, 1_500))
+  expect found(with_crate_between(960), :lengthwise).filter(gap => gap.0 == 0)
+    == [(0, none, 13_500)]
+}
+
+// The first and the last have 200 mm in common. The third takes up half of that, and the second
+// takes up the rest or all but a millimeter.
+test "several pallets may block a brace between them" {
+  left = each(900, 901)
+  load = [
+    crate(0, 0, 500, 1_000, 1),
+    crate(700, left, 500, 1_000, 1),
+    crate(1_300, 0, 500, 900, 1),
+    crate(2_000, 800, 500, 1_000, 1),
+  ]
+
+  blocks = blocks_aboard(load, 0, :lengthwise)
+  expect is_blocked(between(blocks[0], blocks[3], :lengthwise), blocks) == (left == 900)
+}
+
+test "two pallets hold each other once the one between them has left" {
+  trip = trip_of([
+    crate(0, 0, 1_000, 500, 2),
+    crate(960, 700, 1_000, 500, 1),
+    crate(960, 1_500, 200, 500, 2),
+  ])
+
+  expect sideways(trip[0].wide).filter(gap => gap.0 == 0) == [(0, none, 2_000)]
+  expect sideways(trip[1].wide).filter(gap => gap.0 == 0) == [(0, 2, 1_000)]
+}
+
 // The model slides a pallet a millimeter at a time on a tiny floor. No side is over 5 mm, so any
 // contact holds.
 type Small = Int where 1 <= it <= 5

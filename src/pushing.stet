@@ -217,7 +217,9 @@ fn next_travel(
   to_wall = gap_to_wall(floor, way, one)
 
   var least = Travel { mm: open_mm(to_wall, own_braces), gap: to_wall, pushed: none }
-  for at, travel in travels {
+
+  // The nearest blocks come first, so few gaps have to be searched for blockers.
+  for at, travel in reverse travels {
     invariant is_reached(floor, way, blocks, travels, braced, least)
     invariant is_least(floor, way, blocks, one, travels[..at], braced, least.mm)
 
@@ -225,7 +227,8 @@ fn next_travel(
     if not can_hold(one, other) { continue }
     gap = gap_to(way, one, other)
     mm = open_mm(gap, own_braces) + travel.mm
-    if mm <= least.mm { least = Travel { mm, gap, pushed: at } }
+    is_sooner = mm < least.mm or (mm == least.mm and least.pushed is none)
+    if is_sooner and not is_blocked(gap, blocks) { least = Travel { mm, gap, pushed: at } }
   }
 
   least

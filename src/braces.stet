@@ -50,7 +50,7 @@ spec fn far_wall_of(floor: Floor, direction: Direction) -> Int {
 }
 
 // Whether two pallets would meet along a fifth of either one's side.
-spec fn would_hold(a: Placed, b: Placed, direction: Direction) -> Bool {
+spec fn would_meet(a: Placed, b: Placed, direction: Direction) -> Bool {
   side: Direction = if direction is :lengthwise { :sideways } else { :lengthwise }
   shared = min(end_of(a, side), end_of(b, side)) - max(start_of(a, side), start_of(b, side))
   5 * shared >= end_of(a, side) - start_of(a, side)
@@ -59,6 +59,41 @@ spec fn would_hold(a: Placed, b: Placed, direction: Direction) -> Bool {
 
 spec fn is_aboard(load: [Placed], after_stop: Int, at: Int) -> Bool {
   0 <= at < load.size and load[at].pallet.stop > after_stop
+}
+
+// Whether no pallet stands on the line that runs from..to, at `mm` in the other direction.
+spec fn is_clear(
+  load: [Placed],
+  after_stop: Int,
+  direction: Direction,
+  from: Int,
+  to: Int,
+  mm: Int,
+) -> Bool {
+  side: Direction = if direction is :lengthwise { :sideways } else { :lengthwise }
+  every i in 0..load.size {
+    if is_aboard(load, after_stop, i) and start_of(load[i], side) <= mm < end_of(load[i], side) {
+      end_of(load[i], direction) <= from or to <= start_of(load[i], direction)
+    }
+  }
+}
+
+// Whether a pallet and one that's behind it, or to its right, would meet, and those that stand
+// between them leave some of their shared width clear.
+spec fn would_hold(
+  load: [Placed],
+  after_stop: Int,
+  a: Placed,
+  b: Placed,
+  direction: Direction,
+) -> Bool {
+  opaque
+  side: Direction = if direction is :lengthwise { :sideways } else { :lengthwise }
+  near = max(start_of(a, side), start_of(b, side))
+  far = min(end_of(a, side), end_of(b, side))
+  would_meet(a, b, direction) and any mm in near..far {
+    is_clear(load, after_stop, direction, end_of(a, direction), start_of(b, direction), mm)
+  }
 }
 
 // One of the four ways that a pallet could slide. Onward is toward the door or the right wall.
@@ -74,11 +109,13 @@ spec fn can_slide(floor: Floor, load: [Placed], after_stop: Int, slide: Slide, m
   end = end_of(p, direction)
   (if slide.is_onward { end + mm <= far_wall_of(floor, direction) } else { start - mm >= 0 })
     and every i in 0..load.size {
-      if is_aboard(load, after_stop, i) and would_hold(p, load[i], direction) {
+      if is_aboard(load, after_stop, i) {
         if slide.is_onward {
-          not end <= start_of(load[i], direction) < end + mm
+          not (end <= start_of(load[i], direction) < end + mm
+            and would_hold(load, after_stop, p, load[i], direction))
         } else {
-          not start - mm < end_of(load[i], direction) <= start
+          not (start - mm < end_of(load[i], direction) <= start
+            and would_hold(load, after_stop, load[i], p, direction))
         }
       }
     }
@@ -98,7 +135,7 @@ spec fn is_between_its_ends(floor: Floor, load: [Placed], after_stop: Int, gap: 
       gap.span.end == far_wall_of(floor, direction)
     })
     and (if gap.before is some(a) and gap.after is some(b) {
-      would_hold(load[a], load[b], direction)
+      would_hold(load, after_stop, load[a], load[b], direction)
     })
 }
 
@@ -145,16 +182,25 @@ fn block(at: Size, placed: Placed, direction: Direction) -> Block {
 // A pallet would twist past a corner, so two only hold each other if they meet along at least a
 // fifth of the shorter one's side.
 fn can_hold(a: Block, b: Block) -> Bool {
-  claim result == blocks_hold(a, b)
+  claim result == blocks_meet(a, b)
 
   5 * a.face.shared_with(b.face).size() >= min(a.face.size(), b.face.size())
 }
 
 // Whether the blocks that stand in a gap leave none of its width clear for a brace.
 fn is_blocked(gap: Gap, blocks: [Block]) -> Bool {
+  claim result == not is_open(gap, blocks)
+
   var edge = gap.face.start
   while edge < gap.face.end {
-    blocker = blocks.first_where(one => one.crosses(gap.span, edge)) else return false
+    invariant edge >= gap.face.start
+    invariant every mm in gap.face.start..edge { not passes_all(blocks, gap.span, mm) }
+
+    blocker = blocks.first_where(one => one.crosses(gap.span, edge)) else {
+      prove passes_all(blocks, gap.span, edge)
+      return false
+    }
+
     edge = blocker.face.end
   }
 
@@ -299,6 +345,8 @@ fn blocks_aboard(load: [Placed], after_stop: Int, direction: Direction) -> List<
 
 // Returns the space on each side of a block, up to the nearest thing that would stop it.
 fn gaps_around(floor: Floor, one: Block, blocks: [Block], direction: Direction) -> [Gap; 2] {
+  proved require every other in blocks { other.face.start < other.face.end }
+  proved require one.face.start < one.face.end
   claim is_room_before(one, blocks, direction, result[0])
   claim is_room_after(one, blocks, direction, far_wall_of(floor, direction), result[1])
 
@@ -308,8 +356,22 @@ fn gaps_around(floor: Floor, one: Block, blocks: [Block], direction: Direction) 
   span = one.span
   var before = gap_to_wall(floor, Way { direction, is_onward: false }, one)
   var after = gap_to_wall(floor, Way { direction, is_onward: true }, one)
-  for other in lane {
+  for done, other in lane {
+    invariant is_gap_before(one, blocks, direction, before)
+    invariant is_gap_after(one, blocks, direction, far_wall_of(floor, direction), after)
+    invariant every i in 0..done {
+      not (before.span.start < lane[i].span.end <= span.start
+        and blocks_hold(blocks, lane[i], one, direction))
+    }
+
+    invariant every i in 0..done {
+      not (span.end <= lane[i].span.start < after.span.end
+        and blocks_hold(blocks, one, lane[i], direction))
+    }
+
     if not can_hold(one, other) { continue }
+    proof lane_is_enough(one, blocks, lane, between(other, one, direction))
+    proof lane_is_enough(one, blocks, lane, between(one, other, direction))
     if before.span.start < other.span.end <= span.start {
       gap = between(other, one, direction)
       if not is_blocked(gap, lane) { before = gap }

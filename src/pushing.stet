@@ -221,7 +221,12 @@ fn next_travel(
   // The nearest blocks come first, so few gaps have to be searched for blockers.
   for at, travel in reverse travels {
     invariant is_reached(floor, way, blocks, travels, braced, least)
-    invariant is_least(floor, way, blocks, one, travels[..at], braced, least.mm)
+    invariant least.mm <= play(to_wall, braced)
+    invariant every i in at..travels.size {
+      if is_held(way, blocks, one, blocks[i]) {
+        least.mm <= play(gap_to(way, one, blocks[i]), braced) + travels[i].mm
+      }
+    }
 
     other = blocks[at]
     if not can_hold(one, other) { continue }

@@ -5,6 +5,11 @@ spec fn nearness(way: Way, one: Block) -> Int {
   if way.is_onward { -one.span.start } else { one.span.end }
 }
 
+// Whether a block that's thrown this way would be held by another.
+spec fn is_held(way: Way, blocks: [Block], one: Block, other: Block) -> Bool {
+  blocks_meet(one, other) and is_open(gap_to(way, one, other), blocks)
+}
+
 // Whether the next block's travel is that of some line: its own gap, and then an earlier travel.
 spec fn is_reached(
   floor: Floor,
@@ -17,7 +22,7 @@ spec fn is_reached(
   earlier.size < blocks.size
     and if travel.pushed is some(at) {
       at < earlier.size
-        and blocks_hold(blocks[earlier.size], blocks[at])
+        and is_held(way, blocks, blocks[earlier.size], blocks[at])
         and travel.gap == gap_to(way, blocks[earlier.size], blocks[at])
         and travel.mm == play(travel.gap, braced) + earlier[at].mm
     } else {
@@ -38,7 +43,7 @@ spec fn is_least(
   earlier.size <= blocks.size
     and mm <= play(gap_to_wall(floor, way, one), braced)
     and every at, travel in earlier {
-      if blocks_hold(one, blocks[at]) {
+      if is_held(way, blocks, one, blocks[at]) {
         mm <= play(gap_to(way, one, blocks[at]), braced) + travel.mm
       }
     }
@@ -75,7 +80,7 @@ spec fn are_in_order(throw: Throw, blocks: [Block]) -> Bool {
     is_gap(throw, gap_to_wall(throw.floor, way, blocks[j])) and every i in 0..j {
       blocks[i].at != blocks[j].at
         and nearness(way, blocks[i]) <= nearness(way, blocks[j])
-        and if blocks_hold(blocks[j], blocks[i]) {
+        and if is_held(way, blocks, blocks[j], blocks[i]) {
           is_gap(throw, gap_to(way, blocks[j], blocks[i]))
         }
     }
@@ -93,6 +98,17 @@ proof fn blocks_are_in_order(throw: Throw, blocks: [Block]) {
   }
 
   claim are_in_order(throw, blocks)
+
+  prove every j in 0..blocks.size {
+    every i in 0..j {
+      if is_held(throw.way, blocks, blocks[j], blocks[i]) {
+        is_gap(throw, gap_to(throw.way, blocks[j], blocks[i]))
+      }
+    }
+  } by {
+    holds_agree(throw.load, throw.after_stop, throw.way.direction, blocks, blocks[i], blocks[j])
+    holds_agree(throw.load, throw.after_stop, throw.way.direction, blocks, blocks[j], blocks[i])
+  }
 }
 
 // A brace on one block's gap changes no travel before it.
@@ -204,11 +220,14 @@ proof fn gap_is_tried(throw: Throw, blocks: [Block], at: Int, gap: Gap) {
   claim if throw.way.pushed(gap) is some(pushed) {
     0 <= next < at
       and blocks[next].at == pushed
-      and blocks_hold(blocks[at], blocks[next])
+      and is_held(throw.way, blocks, blocks[at], blocks[next])
       and gap == gap_to(throw.way, blocks[at], blocks[next])
   } else {
     gap == gap_to_wall(throw.floor, throw.way, blocks[at])
   }
+
+  holds_agree(throw.load, throw.after_stop, throw.way.direction, blocks, blocks[at], blocks[next])
+  holds_agree(throw.load, throw.after_stop, throw.way.direction, blocks, blocks[next], blocks[at])
 }
 
 proof fn no_line_is_tighter(

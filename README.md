@@ -150,9 +150,10 @@ measured back from the inside of the trailer's front wall, to the middle of a gr
     which of equals is ahead, and that you're refused only when no order could be taken.
 - **The braces,** if the crew fits every one. A brace counts until a pallet at either end leaves, or
   it's taken out for a delivery. A pallet counts as stopped by a wall, the door, or another pallet if
-  the two meet along at least a fifth of the shorter of their facing sides.
-  - **It isn't proved that there's room to fit a brace.** Its gap may cross another brace, or a pallet
-    that meets less than that fifth. Rarely, such a pallet blocks the brace's whole width.
+  the two meet along at least a fifth of the shorter of their facing sides, and the pallets between
+  them leave some of that width clear.
+  - No listed brace has pallets standing across its whole width. At least a millimeter of it is clear
+    from end to end, and no more is promised. It may still cross another brace.
   - On every leg, a gap has a brace of its size if a pallet could slide straight ahead, back or
     sideways into it by more than `max_gap_mm`.
   - On no leg can a pallet move more than `max_gap_mm` in any of those four directions, even by
@@ -185,8 +186,8 @@ The proofs are about runs that finish. They don't rule out a crash.
 - The page as a whole. A test reads the printed text back, and checks it against the truck and the
   list with its own arithmetic: that the hole and the positions give the weights, that the pallets
   can be loaded in that order and leave at their stops, that a crew which follows the list of
-  braces leaves nothing loose and fits none for nothing, and the totals, the limits and the freight's
-  center. It's run on the search's plans, and on randomly scattered or crowded ones.
+  braces leaves nothing loose, has room for each and fits none for nothing, and the totals, the
+  limits and the freight's center. It's run on the search's plans, and on randomly scattered or crowded ones.
 - The diagram, on a few plans, and that its labels are always whole.
 - That the search finds a plan where there is one. It's tried on loads that were built around a
   known plan, in rows or in lanes, with 5 kg and no floor to spare. It may miss one, most often where

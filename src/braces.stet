@@ -3,7 +3,7 @@ import ./plan { Plan }
 import ./stowage { Placed }
 import ./truck { Floor, Truck }
 
-part crew, pushing, proofs/braces, proofs/pushing
+part crew, pushing, proofs/braces, proofs/pushing, proofs/room
 
 pub type Direction = lengthwise | sideways
 
@@ -230,10 +230,20 @@ pub fn on_trip(plan: Plan) -> List<Opening> {
       and is_right(plan.truck, plan.load, in_place(plan.load, result[..at]), opening)
   }
 
+  // The crew is never told to fit a brace where pallets stand across its whole width.
+  claim every opening in result {
+    have_room(plan.load, opening.after_stop, opening.wide + opening.narrow + opening.put_back)
+  }
+
   var openings = List<Opening>(), braced = List<Gap>()
   for done, leg in plan.legs.first_items(plan.legs.size - 1) {
     invariant openings.size == done and braced == in_place(plan.load, openings)
+    invariant done == 0 or have_room(plan.load, legs[done - 1].after_stop, braced)
+    invariant every opening in openings {
+      have_room(plan.load, opening.after_stop, opening.wide + opening.narrow + opening.put_back)
+    }
 
+    proof room_stays(plan.load, legs[max(done - 1, 0)].after_stop, leg.after_stop, braced)
     openings.push(start_leg(plan.truck, plan.load, leg.after_stop, edit braced))
   }
 
@@ -249,7 +259,9 @@ pub fn at_departure(plan: Plan) -> List<Gap> {
 // Brings `braced` from the braces of the leg before to those of this one, and returns what to fit.
 fn start_leg(truck: Truck, load: [Placed], after_stop: Int, edit braced: List<Gap>) -> Opening {
   proved require stowage.is_well_stowed(truck.floor, load)
+  proved require have_room(load, after_stop, braced)
   claim result.after_stop == after_stop and is_right(truck, load, old braced, result)
+  claim have_room(load, after_stop, braced) and have_room(load, after_stop, result.put_back)
   claim braced == still_in(load, old braced, result) + result.wide + result.narrow
 
   braced.retain(gap => keeps_its_ends(load, after_stop, gap))
@@ -284,6 +296,7 @@ fn comes_out(load: [Placed], stop: Int, gap: Gap) -> Bool {
 
 // Returns the gaps that are too wide on one leg: first the lengthwise ones, and then the sideways.
 fn on_leg(truck: Truck, load: [Placed], after_stop: Int) -> List<Gap> {
+  claim if stowage.is_well_stowed(truck.floor, load) { have_room(load, after_stop, result) }
   claim every slide: Slide { is_braced(truck, load, after_stop, result, slide) }
   claim every gap in result { is_needed(truck, load, after_stop, gap) }
 
@@ -302,6 +315,10 @@ fn add_gaps(
   claim every gap in old gaps { gaps.has(gap) }
   claim every gap in gaps {
     (old gaps).has(gap) or is_needed(truck, load, after_stop, gap)
+  }
+
+  claim if stowage.is_well_stowed(truck.floor, load) {
+    every gap in gaps { (old gaps).has(gap) or has_room(load, after_stop, gap) }
   }
 
   claim every slide: Slide {
@@ -326,6 +343,7 @@ fn add_gaps(
     [before, after] = gaps_around(truck.floor, one, blocks, direction)
     proof room_before_stops(truck, load, after_stop, direction, blocks, one, before)
     proof room_after_stops(truck, load, after_stop, direction, blocks, one, after)
+    proof nearest_have_room(truck.floor, load, after_stop, direction, blocks, one, before, after)
     if before.span.size() > truck.max_gap_mm { gaps.push_unique(before) }
     if after.span.size() > truck.max_gap_mm { gaps.push_unique(after) }
   }

@@ -35,6 +35,18 @@ pub proof fn no_brace_is_overlooked(load: [Placed], at: Size, gap: Gap, x: Int, 
   claim is_in_the_way(load, load[at].pallet.stop, gap)
 }
 
+// Whether some of a brace's width is clear of pallets, from one of its ends to the other.
+spec fn has_room(load: [Placed], after_stop: Int, gap: Gap) -> Bool {
+  opaque
+  any mm in gap.face.start..gap.face.end {
+    is_clear(load, after_stop, gap.direction, gap.span.start, gap.span.end, mm)
+  }
+}
+
+spec fn have_room(load: [Placed], after_stop: Int, gaps: [Gap]) -> Bool {
+  every gap in gaps { has_room(load, after_stop, gap) }
+}
+
 // The braces that are in when a crew has made a delivery, and put back those that it was told to.
 spec fn still_in(load: [Placed], earlier: [Gap], opening: Opening) -> [Gap] {
   earlier.filter(gap => {

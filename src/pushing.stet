@@ -134,8 +134,8 @@ data Travel {
 
 // Adds braces until no pallet can go too far in any of the four ways.
 fn brace_narrow_gaps(truck: Truck, load: [Placed], after_stop: Int, edit braced: List<Gap>) {
-  proved require stowage.is_well_stowed(truck.floor, load)
-  claim braced.starts_with(old braced)
+  proved require stowage.is_well_stowed(truck.floor, load), have_room(load, after_stop, braced)
+  claim braced.starts_with(old braced) and have_room(load, after_stop, braced)
   claim are_called_for(truck, load, after_stop, braced, (old braced).size)
   claim every way: Way { is_secure(truck, load, after_stop, way, braced) }
 
@@ -150,8 +150,8 @@ fn brace_narrow_gaps(truck: Truck, load: [Placed], after_stop: Int, edit braced:
 
 // Works back from the wall, so a block's travel is known before those of any that could push it.
 fn brace_lines(truck: Truck, load: [Placed], after_stop: Int, way: Way, edit braced: List<Gap>) {
-  proved require stowage.is_well_stowed(truck.floor, load)
-  claim braced.starts_with(old braced)
+  proved require stowage.is_well_stowed(truck.floor, load), have_room(load, after_stop, braced)
+  claim braced.starts_with(old braced) and have_room(load, after_stop, braced)
   claim are_called_for(truck, load, after_stop, braced, (old braced).size)
   claim is_secure(truck, load, after_stop, way, braced)
 
@@ -181,6 +181,7 @@ fn brace_lines(truck: Truck, load: [Placed], after_stop: Int, way: Way, edit bra
       travels[at].gap,
     )
     proof earlier_travels_stand(throw, blocks, travels, braced, at)
+    proof travel_has_room(throw, blocks, travels, braced, at)
     braced.push(travels[at].gap)
 
     // That block has less room now, and so may any after it.

@@ -1,0 +1,150 @@
+// Why every brace has some of its width clear. Between two pallets that's part of the rule. A brace
+// only goes to a wall if no pallet holds its own, and then the middle of its width is clear: the
+// nearest pallet on that line would meet enough of it, and have nothing in between.
+part of braces
+
+spec fn middle_of(one: Block) -> Int { one.face.start + (one.face.end - one.face.start) / 2 }
+
+spec fn distance(way: Way, one: Block, other: Block) -> Int {
+  if way.is_onward { other.span.start - one.span.end } else { one.span.start - other.span.end }
+}
+
+// Whether nothing but the wall would stop a block.
+spec fn is_unheld(throw: Throw, blocks: [Block], one: Block) -> Bool {
+  stowage.is_well_stowed(throw.floor, throw.load)
+    and are_blocks_of(throw.load, throw.after_stop, throw.way.direction, blocks)
+    and is_block_of(throw.load, throw.after_stop, throw.way.direction, one)
+    and every other in blocks {
+      if distance(throw.way, one, other) >= 0 { not is_held(throw.way, blocks, one, other) }
+    }
+}
+
+proof fn is_wholly_beyond(throw: Throw, one: Block, other: Block) {
+  require stowage.is_well_stowed(throw.floor, throw.load)
+  require is_block_of(throw.load, throw.after_stop, throw.way.direction, one)
+  require is_block_of(throw.load, throw.after_stop, throw.way.direction, other)
+
+  claim if other.crosses(gap_to_wall(throw.floor, throw.way, one).span, middle_of(one)) {
+    distance(throw.way, one, other) >= 0
+  }
+}
+
+proof fn middle_is_clear(throw: Throw, blocks: [Block], one: Block, other: Block) {
+  require is_unheld(throw, blocks, one), blocks.has(other)
+  decreases distance(throw.way, one, other)
+
+  spec to_wall = gap_to_wall(throw.floor, throw.way, one)
+  claim not other.crosses(to_wall.span, middle_of(one))
+
+  if other.crosses(to_wall.span, middle_of(one)) {
+    is_wholly_beyond(throw, one, other)
+    gap = gap_to(throw.way, one, other)
+    if blocks.first_where(each => each.crosses(gap.span, middle_of(one))) is some(nearer) {
+      is_wholly_beyond(throw, one, nearer)
+      middle_is_clear(throw, blocks, one, nearer)
+    } else {
+      prove passes_all(blocks, gap.span, middle_of(one))
+      prove is_held(throw.way, blocks, one, other)
+    }
+  }
+}
+
+proof fn wall_has_room(throw: Throw, blocks: [Block], one: Block) {
+  require is_unheld(throw, blocks, one)
+
+  spec gap = gap_to_wall(throw.floor, throw.way, one)
+  claim has_room(throw.load, throw.after_stop, gap)
+
+  prove every other in blocks { not other.crosses(gap.span, middle_of(one)) } by {
+    middle_is_clear(throw, blocks, one, other)
+  }
+
+  lines_agree(throw.load, throw.after_stop, throw.way.direction, blocks, gap.span, middle_of(one))
+}
+
+proof fn open_gap_has_room(load: [Placed], after_stop: Int, blocks: [Block], gap: Gap) {
+  require are_blocks_of(load, after_stop, gap.direction, blocks), is_open(gap, blocks)
+
+  claim has_room(load, after_stop, gap)
+
+  prove every mm in gap.face.start..gap.face.end {
+    if passes_all(blocks, gap.span, mm) {
+      is_clear(load, after_stop, gap.direction, gap.span.start, gap.span.end, mm)
+    }
+  } by {
+    lines_agree(load, after_stop, gap.direction, blocks, gap.span, mm)
+  }
+}
+
+proof fn nearest_have_room(
+  floor: Floor,
+  load: [Placed],
+  after_stop: Int,
+  direction: Direction,
+  blocks: [Block],
+  one: Block,
+  before: Gap,
+  after: Gap,
+) {
+  require are_blocks_of(load, after_stop, direction, blocks),
+    is_block_of(load, after_stop, direction, one)
+  require is_room_before(one, blocks, direction, before)
+  require is_room_after(one, blocks, direction, far_wall_of(floor, direction), after)
+
+  claim if stowage.is_well_stowed(floor, load) {
+    has_room(load, after_stop, before) and has_room(load, after_stop, after)
+  }
+
+  if stowage.is_well_stowed(floor, load) {
+    if before.before is none {
+      wall_has_room(
+        Throw { floor, load, after_stop, way: Way { direction, is_onward: false } },
+        blocks,
+        one,
+      )
+    } else {
+      open_gap_has_room(load, after_stop, blocks, before)
+    }
+
+    if after.after is none {
+      wall_has_room(
+        Throw { floor, load, after_stop, way: Way { direction, is_onward: true } },
+        blocks,
+        one,
+      )
+    } else {
+      open_gap_has_room(load, after_stop, blocks, after)
+    }
+  }
+}
+
+// If any block would hold this one, the line through it is tighter than an open gap to the wall.
+proof fn travel_has_room(throw: Throw, blocks: [Block], travels: [Travel], braced: [Gap], at: Int) {
+  require stowage.is_well_stowed(throw.floor, throw.load),
+    have_room(throw.load, throw.after_stop, braced)
+  require are_in_order(throw, blocks), are_travels(throw.floor, throw.way, blocks, travels, braced)
+  require 0 <= at < travels.size
+
+  claim has_room(throw.load, throw.after_stop, travels[at].gap)
+
+  way = throw.way
+  prove is_reached(throw.floor, way, blocks, travels[..at], braced, travels[at])
+  prove is_least(throw.floor, way, blocks, blocks[at], travels[..at], braced, travels[at].mm)
+  if travels[at].pushed is not none {
+    open_gap_has_room(throw.load, throw.after_stop, blocks, travels[at].gap)
+  } else if not braced.has(travels[at].gap) {
+    prove every i in 0..at { not is_held(way, blocks, blocks[at], blocks[i]) } by {
+      prove is_least(throw.floor, way, blocks, blocks[i], travels[..i], braced, travels[i].mm)
+    }
+
+    prove every i in at..blocks.size { distance(way, blocks[at], blocks[i]) < 0 }
+    wall_has_room(throw, blocks, blocks[at])
+  }
+}
+
+// A delivery only takes pallets away.
+proof fn room_stays(load: [Placed], earlier: Int, later: Int, gaps: [Gap]) {
+  require earlier <= later, have_room(load, earlier, gaps)
+
+  claim have_room(load, later, gaps)
+}

@@ -185,6 +185,8 @@ fn next_step(truck: Truck, listed: [Pallet], line: [Order], effort: Effort) -> S
     load = load_with(listed, line, order)
     if tiles.overflow(truck.floor, load) {
       reasons.push(none)
+    } else if search.is_soon_found(truck, load) {
+      return :goes(order)
     } else {
       reasons.push(refusal(truck, load, effort) else return :goes(order))
     }

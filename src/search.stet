@@ -117,10 +117,24 @@ pub fn outcome(truck: Truck, listed: [Pallet], effort: Effort) -> Outcome {
   :found(found)
 }
 
+// Whether the first round from either start passes a legal order. The rest of the search only
+// improves on that, so the load gets a plan. False only means that a search is needed to tell.
+pub fn is_soon_found(truck: Truck, listed: [Pallet]) -> Bool {
+  judge = Judge.new(truck, listed) catch _ { return false }
+  starts = first_orders(judge)
+  parallel
+    .filled_by(starts.size, at => until_legal(judge, starts[at], tidy, at).best.score.is_legal())
+    .has(true)
+}
+
+fn first_orders(judge: Judge) -> List<List<Slot>> {
+  [false, true].map(is_dense => moves.first_order(judge.truck.floor, judge.listed, is_dense))
+}
+
 fn best_attempt(truck: Truck, listed: [Pallet], effort: Effort) -> Attempt {
-  var judge = Judge.new(truck, listed)
-  starts = [false, true].map(is_dense => moves.first_order(truck.floor, listed, is_dense))
-  var best = Attempt { slots: starts[0], score: judge.score(starts[0]) }
+  judge = Judge.new(truck, listed)
+  starts = first_orders(judge)
+  var best = Round.new(judge, starts[0], tidy, 0).best
 
   // If no tidy round finds a legal order, later ones look for any, however many braces it needs.
   tidy_end = tidy_rounds * effort
@@ -200,33 +214,61 @@ fn run_rounds(
 }
 
 // Returns the best order that it passes, which is no worse than `start`.
-fn anneal(shared_judge: Judge, start: [Slot], cooling: Cooling, seed: Int) -> Attempt {
-  var judge = copy shared_judge
-  var rng = random.new(seed)
-  var current = Attempt { slots: copy start, score: judge.score(start) }
-  var best = current, trial = copy start
+fn anneal(judge: Judge, start: [Slot], cooling: Cooling, seed: Int) -> Attempt {
+  var round = until_legal(judge, start, cooling, seed)
+  while round.steps_left > 0 { round.step() }
+  round.best
+}
 
-  var temperature = cooling.hot
-  decay = (cooling.cold / cooling.hot).pow(1.0 / F64(steps_per_round))
-  for _ in 0..steps_per_round {
-    trial.clear()
-    trial.extend(current.slots)
-    vary(judge, cooling, edit trial, edit rng)
-    if rng.chance(0.2) { vary(judge, cooling, edit trial, edit rng) }
+// Begins a round, and returns it once it has passed a legal order, or is over.
+fn until_legal(judge: Judge, start: [Slot], cooling: Cooling, seed: Int) -> Round {
+  var round = Round.new(judge, start, cooling, seed)
+  while round.steps_left > 0 and not round.best.score.is_legal() { round.step() }
+  round
+}
 
-    score = judge.score(trial)
-    if score.beats(best.score) { best = Attempt { slots: trial, score } }
+type Round {
+  judge: Judge,
+  cooling: Cooling,
+  rng: Rng,
+  current: Attempt,
+  best: Attempt,
+  trial: List<Slot> = [],  // Its memory is used again for each step.
+  temperature: F64,
+  decay: F64,
+  steps_left: Int = steps_per_round,
+}
 
-    rise = energy(score, cooling, temperature) - energy(current.score, cooling, temperature)
-    if rise <= 0.0 or rng.float() < (-rise / temperature).exp() {
-      swap(edit current.slots, edit trial)
-      current.score = score
-    }
+fn Round.new(take judge: Judge, start: [Slot], cooling: Cooling, seed: Int) -> Round {
+  current = Attempt { slots: copy start, score: judge.score(start) }
+  Round {
+    judge,
+    cooling,
+    rng: random.new(seed),
+    current,
+    best: current,
+    temperature: cooling.hot,
+    decay: (cooling.cold / cooling.hot).pow(1.0 / F64(steps_per_round)),
+  }
+}
 
-    temperature *= decay
+fn Round.step(edit self) {
+  @trial.clear()
+  @trial.extend(@current.slots)
+  vary(@judge, @cooling, edit @trial, edit @rng)
+  if @rng.chance(0.2) { vary(@judge, @cooling, edit @trial, edit @rng) }
+
+  score = @judge.score(@trial)
+  if score.beats(@best.score) { @best = Attempt { slots: @trial, score } }
+
+  rise = energy(score, @cooling, @temperature) - energy(@current.score, @cooling, @temperature)
+  if rise <= 0.0 or @rng.float() < (-rise / @temperature).exp() {
+    swap(edit @current.slots, edit @trial)
+    @current.score = score
   }
 
-  best
+  @temperature *= @decay
+  @steps_left -= 1
 }
 
 fn vary(judge: Judge, cooling: Cooling, edit slots: List<Slot>, edit rng: Rng) {

@@ -121,3 +121,15 @@ test "long bundles are loaded in three lanes, one for each stop" {
 
   expect_true_weights(find_plan(round_truck(), bundles + bundles))
 }
+
+test "a load that's soon found gets a plan" {
+  set_time_limit(120s)
+  load = planted.plant(each(:rows, :lanes), each(0..4), spare_kg: 5)
+  listed = load.listed + load.listed.first_items(each(0, 1))
+  expect not is_soon_found(load.truck, listed) or outcome(load.truck, listed, 1) is :found(_)
+}
+
+// The first is legal as it starts, and the second only once it's set back from the nose.
+test "an easy load is soon found" {
+  expect is_soon_found(round_truck(), List.filled(8, pallet(weight_kg: each(300, 2_000))))
+}

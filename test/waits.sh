@@ -3,7 +3,8 @@
 set -e
 set -u
 
-truck=$(dirname "$0")/../examples/truck.json
+example=$(dirname "$0")/../examples/truck.json
+truck=$example
 header=id,length_mm,width_mm,weight_kg,stop,quantity
 
 # Fills the truck from dock.csv, and kills a run that takes over $1 seconds of the processor's time.
@@ -30,6 +31,33 @@ expect_page 'A,400,300,75,1,100 B,400,300,75,1,100 C,400,300,75,1,84' 'LEFT BEHI
 1 no plan is possible: at departure, an axle is outside its limits wherever the freight and the slider are'
 grep -qx 'C-85, 75 kg' out
 
+too_long() { echo "no plan was found: the best try was $1 mm too long for the floor"; }
+
+printf '%s\n' $header P,1219,1016,300,1,100 > dock.csv
+fill_within 90
+expect_page P,1219,1016,300,1,30 "LEFT BEHIND: 70 pallets, 21,000 kg
+70 $(too_long 256)"
+
+printf '%s\n' $header A,600,400,60,1,100 B,600,400,70,2,100 C,600,400,50,3,100 > dock.csv
+fill_within 90
+expect_page 'A,600,400,60,1,100 B,600,400,70,2,60' "LEFT BEHIND: 140 pallets, 7,800 kg
+140 $(too_long 200)"
+
+going='A,1200,1000,500,3,15 B,1200,800,400,2,10'
+printf '%s\n' $header $going C,1219,1016,450,1,20 BOX,400,300,20,1,15 > dock.csv
+fill_within 90
+expect_page "$going C,1219,1016,450,1,8 BOX,400,300,20,1,7" "LEFT BEHIND: 20 pallets, 5,560 kg
+12 $(too_long 464)
+8 $(too_long 64)"
+
+sed 's/2500/2400/' "$example" > narrow.json
+truck=narrow.json
+printf '%s\n' $header P,1219,1016,500,1,45 BOX,400,300,20,1,15 > dock.csv
+fill_within 90
+expect_page 'P,1219,1016,500,1,28 BOX,400,300,20,1,8' "LEFT BEHIND: 24 pallets, 8,640 kg
+17 $(too_long 458)
+7 $(too_long 41)"
+
 # Sets $drawn to a number from $1 to $2. The same ones come on every run.
 seed=1
 draw() {
@@ -52,7 +80,6 @@ draw_lines() {
 
 # Taking an order that easily fits costs next to nothing. These cartons leave floor to spare, and
 # only a lower limit on the whole vehicle keeps any back.
-example=$truck
 sed 's/36250/33000/' "$example" > light.json
 truck=light.json
 for _ in 1 2 3 4 5 6; do

@@ -88,3 +88,21 @@ for _ in 1 2 3 4 5 6; do
   fill_within 20
   grep -q 'with it, no plan is possible: the vehicle would weigh' out
 done
+
+# However many like pallets wait, they cost no more than one does. That's so even if each has a line
+# and an order of its own, anywhere in the list.
+truck=$example
+for _ in 1 2 3; do
+  : > dock.csv
+  draw_lines 'A B' '1100 1240' '900 1100' '100 400' '60 100'
+  draw_lines BOX '300 400' '200 300' '10 30' '1 3'
+  awk -F , -v place=$seed '{
+    for (n = 1; n <= $6; n++) {
+      place = (place * 75 + 74) % 65537
+      print place, $1 n "," $2 "," $3 "," $4 "," $5 ",,SO-" $1 n
+    }
+  }' dock.csv | sort -n | cut -d ' ' -f 2 > shuffled
+  echo $header,order | cat - shuffled > dock.csv
+  fill_within 90
+  [ "$(grep -c 'with it, no plan was found' out)" -ge 60 ]
+done

@@ -5,6 +5,7 @@ import ./plan { Plan }
 import ./search { Effort, Refusal }
 import ./stowage { Placed }
 import ./tiles
+import ./trials { Trials }
 import ./truck { Truck }
 import ./windows
 
@@ -130,7 +131,7 @@ fn left_behind(truck: Truck, listed: [Pallet], effort: Effort) -> List<Waiting> 
   claim line_of(result) == orders.line_up(listed)
     or refusal(truck, orders.without(listed, line_of(result)), effort) is none
 
-  var line = orders.line_up(listed)
+  var line = orders.line_up(listed), trials = Trials.new(truck, effort)
   loop {
     invariant every j in 0..line.size {
       every i in 0..j { line[i] != line[j] }
@@ -140,7 +141,7 @@ fn left_behind(truck: Truck, listed: [Pallet], effort: Effort) -> List<Waiting> 
     invariant line == orders.line_up(listed)
       or refusal(truck, orders.without(listed, line), effort) is none
 
-    match next_step(truck, listed, line, effort) {
+    match next_step(edit trials, listed, line) {
       :goes(taken) => line.retain(order => order != taken)
       :all_wait(waiting) => return waiting
     }
@@ -151,7 +152,9 @@ fn left_behind(truck: Truck, listed: [Pallet], effort: Effort) -> List<Waiting> 
 //
 // A search that gives up is slow, and would be run again after each order that's taken. So a load
 // that overflows the floor is only searched at the end, for the words of its refusal.
-fn next_step(truck: Truck, listed: [Pallet], line: [Order], effort: Effort) -> Step {
+fn next_step(edit trials: Trials, listed: [Pallet], line: [Order]) -> Step {
+  spec truck = (old trials).truck
+  spec effort = (old trials).effort
   claim if result is :goes(order) {
     any at in 0..line.size {
       line[at] == order
@@ -183,12 +186,10 @@ fn next_step(truck: Truck, listed: [Pallet], line: [Order], effort: Effort) -> S
     }
 
     load = load_with(listed, line, order)
-    if tiles.overflow(truck.floor, load) {
+    if tiles.overflow(trials.truck.floor, load) {
       reasons.push(none)
-    } else if search.is_soon_found(truck, load) {
-      return :goes(order)
     } else {
-      reasons.push(refusal(truck, load, effort) else return :goes(order))
+      reasons.push(trials.refusal(load) else return :goes(order))
     }
   }
 
@@ -202,7 +203,7 @@ fn next_step(truck: Truck, listed: [Pallet], line: [Order], effort: Effort) -> S
     }
 
     reason = reasons[at]
-      else refusal(truck, load_with(listed, line, order), effort)
+      else trials.refusal(load_with(listed, line, order))
       else panic("a load that overflows the floor gets no plan")
     waiting.push(Waiting { order, pallets: orders.pallets_of(listed, order), reason })
   }

@@ -90,3 +90,29 @@ test "the choice is the one that the ticket's steps make" {
   listed = dock(each(0..16))
   expect real_choice(round_truck(), listed) == plain_choice(round_truck(), listed)
 }
+
+// Two kinds of pallet, of which the floor takes few. They're alike but for one thing, which a
+// remembered refusal mustn't overlook.
+fn dock_of_two_kinds(seed: Int) -> List<Pallet> {
+  var rng = random.new(seed)
+  one = Pallet { id: "", length_mm: 2_400, width_mm: 5_000, weight_kg: 3_000, stop: 1 }
+  other = [
+    Pallet { ..one, length_mm: 1_300 },
+    Pallet { ..one, width_mm: 3_900 },
+    Pallet { ..one, weight_kg: 11_000 },
+    Pallet { ..one, stop: 2 },
+    Pallet { ..one, can_turn: false },
+  ][seed % 5]
+
+  List.filled_by(6, at => Pallet {
+    ..(if rng.chance(0.5) { one } else { other }),
+    id: "P{at}",
+    priority: :number(rng.between(1, 2)),
+  })
+}
+
+test "like pallets get the choice and the reasons that a search for each would give" {
+  set_time_limit(120s)
+  listed = dock_of_two_kinds(each(0..5))
+  expect real_choice(round_truck(), listed) == plain_choice(round_truck(), listed)
+}

@@ -43,9 +43,8 @@ pub type Judge {
   moments: List<Int> = [],  // For each stop, of the leg that leads to it.
 }
 
-// Fails if the load is impossible.
-pub fn Judge.new(truck: Truck, listed: [Pallet]) -> Judge {
-  Judge { truck, listed: copy listed, holes: windows.usable_holes(truck, listed) }
+pub fn Judge.new(truck: Truck, listed: [Pallet], holes: [Hole]) -> Judge {
+  Judge { truck, listed: copy listed, holes: copy holes }
 }
 
 // The slots have to load later stops first.

@@ -2,7 +2,7 @@ import ./plan { Plan }
 import ./samples { pallet, round_truck }
 
 fn score_of(listed: [Pallet], slots: [Slot]) -> Score {
-  var judge = Judge.new(round_truck(), listed)
+  var judge = Judge.new(round_truck(), listed, windows.usable_holes(round_truck(), listed))
   judge.score(slots)
 }
 

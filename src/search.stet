@@ -6,6 +6,7 @@ import ./judge { Judge, Score }
 import ./moves
 import ./pallets { Pallet }
 import ./plan { Plan }
+import ./puzzle { Puzzle }
 import ./rows { Slot }
 import ./stowage { Placed }
 import ./truck { Mm, Truck }
@@ -87,13 +88,29 @@ pub fn find_plan(truck: Truck, listed: [Pallet], effort: Effort = 1) -> Plan {
     }
   }
 
-  best = best_attempt(truck, listed, effort)
-  hole_mm = best.score.hole_mm
-  load = rows.place(truck.floor, listed, best.slots)
-  if best.score.overhang_mm > 0 { fail NotFound.too_long(best.score.overhang_mm) }
-  if not best.score.is_legal() { fail worst_axle(truck, listed, hole_mm, load) }
+  best = solve(puzzle.of(truck, listed), effort)
+  sources = puzzle.sources(listed)
+  slots = best.slots.map(slot => Slot { ..slot, pallet: sources[slot.pallet] })
+  Plan.of(truck, listed, best.score.hole_mm, rows.place(truck.floor, listed, slots))
+    else panic("an order that scores as legal breaks a rule")
+}
 
-  Plan.of(truck, listed, hole_mm, load) else panic("an order that scores as legal breaks a rule")
+// Returns a legal order, or fails with NotFound.
+fn solve(given: Puzzle, effort: Effort) -> Attempt {
+  best = best_attempt(given, effort)
+  if best.score.overhang_mm > 0 { fail NotFound.too_long(best.score.overhang_mm) }
+  if not best.score.is_legal() {
+    load = rows.place(given.truck.floor, given.kinds, best.slots)
+    fail worst_axle(given.truck, given.kinds, best.score.hole_mm, load)
+  }
+
+  best
+}
+
+// Returns how the search falls short on a puzzle, or none if it finds a plan.
+pub fn miss(given: Puzzle, effort: Effort) -> NotFound? {
+  _ = solve(given, effort) catch reason { return reason }
+  none
 }
 
 // Returns what `find_plan` says, for a caller that carries on after a refusal.
@@ -119,8 +136,8 @@ pub fn outcome(truck: Truck, listed: [Pallet], effort: Effort) -> Outcome {
 
 // Whether the first round from either start passes a legal order. The rest of the search only
 // improves on that, so the load gets a plan. False only means that a search is needed to tell.
-pub fn is_soon_found(truck: Truck, listed: [Pallet]) -> Bool {
-  judge = Judge.new(truck, listed) catch _ { return false }
+pub fn is_soon_found(given: Puzzle) -> Bool {
+  judge = Judge.new(given.truck, given.kinds, given.holes)
   starts = first_orders(judge)
   parallel
     .filled_by(starts.size, at => until_legal(judge, starts[at], tidy, at).best.score.is_legal())
@@ -131,8 +148,8 @@ fn first_orders(judge: Judge) -> List<List<Slot>> {
   [false, true].map(is_dense => moves.first_order(judge.truck.floor, judge.listed, is_dense))
 }
 
-fn best_attempt(truck: Truck, listed: [Pallet], effort: Effort) -> Attempt {
-  judge = Judge.new(truck, listed)
+fn best_attempt(given: Puzzle, effort: Effort) -> Attempt {
+  judge = Judge.new(given.truck, given.kinds, given.holes)
   starts = first_orders(judge)
   var best = Round.new(judge, starts[0], tidy, 0).best
 

@@ -126,10 +126,13 @@ test "a load that's soon found gets a plan" {
   set_time_limit(120s)
   load = planted.plant(each(:rows, :lanes), each(0..4), spare_kg: 5)
   listed = load.listed + load.listed.first_items(each(0, 1))
-  expect not is_soon_found(load.truck, listed) or outcome(load.truck, listed, 1) is :found(_)
+  given = puzzle.of(load.truck, listed) catch _ { return }
+  expect not is_soon_found(given) or outcome(load.truck, listed, 1) is :found(_)
 }
 
 // The first is legal as it starts, and the second only once it's set back from the nose.
 test "an easy load is soon found" {
-  expect is_soon_found(round_truck(), List.filled(8, pallet(weight_kg: each(300, 2_000))))
+  expect is_soon_found(
+    puzzle.of(round_truck(), List.filled(8, pallet(weight_kg: each(300, 2_000))))
+  )
 }

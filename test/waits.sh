@@ -50,7 +50,7 @@ expect_page "$going C,1219,1016,450,1,8 BOX,400,300,20,1,7" "LEFT BEHIND: 20 pal
 12 $(too_long 464)
 8 $(too_long 64)"
 
-sed 's/2500/2400/' "$example" > narrow.json
+sed 's/"width_mm": 2500/"width_mm": 2400/' "$example" > narrow.json
 truck=narrow.json
 printf '%s\n' $header P,1219,1016,500,1,45 BOX,400,300,20,1,15 > dock.csv
 fill_within 90

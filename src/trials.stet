@@ -1,0 +1,24 @@
+// Asks the search about one load after another, and never lets it give up twice on one puzzle.
+import ./pallets { Pallet }
+import ./puzzle { Puzzle }
+import ./search { Effort, NotFound, Refusal }
+import ./truck { Truck }
+
+pub type Trials {
+  pub readonly truck: Truck,
+  pub readonly effort: Effort,
+  misses: Map<Puzzle, NotFound> = Map(),
+}
+
+pub fn Trials.new(truck: Truck, effort: Effort) -> Trials { Trials { truck, effort } }
+
+// Returns why the search refuses a load, or none if it finds a plan.
+pub fn Trials.refusal(edit self, load: [Pallet]) -> Refusal? {
+  given = puzzle.of(@truck, load) catch reason { return :impossible(reason) }
+  if @misses.get(given) is some(reason) { return :not_found(reason) }
+  if search.is_soon_found(given) { return none }
+
+  reason = try search.miss(given, @effort)
+  @misses[given] = reason
+  :not_found(reason)
+}

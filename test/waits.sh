@@ -58,6 +58,26 @@ expect_page 'P,1219,1016,500,1,28 BOX,400,300,20,1,8' "LEFT BEHIND: 24 pallets, 
 17 $(too_long 458)
 7 $(too_long 41)"
 
+# Expects dock.csv to be refused in a few seconds, with the exit code $1, as its must lines are alone.
+expect_must_refused() {
+  { head -n 1 dock.csv; grep ',must$' dock.csv; } > must.csv
+  "$PROGRAM" "$truck" must.csv 2>&1 | sed 's/: /: for just the orders that must go, /' > expected
+  code=0
+  fill_within 12 || code=$?
+  [ $code = "$1" ]
+  diff expected err
+  [ ! -s out ]
+}
+
+truck=$example
+printf '%s\n' $header,priority M,1219,1016,400,1,31,must P,1200,800,300,2,100, > dock.csv
+expect_must_refused 3
+grep -qF "for just the orders that must go, $(too_long 256)" err
+
+printf '%s\n' $header,priority M,1219,1016,400,1,31,must > dock.csv
+for n in $(seq 100); do echo "P$n,1200,800,$((200 + n)),$((1 + n % 5)),,"; done >> dock.csv
+expect_must_refused 3
+
 # Sets $drawn to a number from $1 to $2. The same ones come on every run.
 seed=1
 draw() {

@@ -126,3 +126,17 @@ for _ in 1 2 3; do
   fill_within 90
   [ "$(grep -c 'with it, no plan was found' out)" -ge 60 ]
 done
+
+# If the must orders are too many for the floor or too heavy, no other order adds to the wait. Small
+# cartons leave the whole list the area that it needs, so that would take a long search to refuse.
+for others in '50 100' '300 1200'; do
+  for must in '3 100 400' '1 700 900'; do
+    set -- $must
+    : > dock.csv
+    draw_lines M '1010 1050' '1010 1050' "$2 $3" '31 33'
+    draw_lines "$(seq 100)" "$others" "$others" '1 15' '1 5'
+    sed '1s/$/,must/; 2,$s/$/,/' dock.csv > lines
+    echo $header,priority | cat - lines > dock.csv
+    expect_must_refused "$1"
+  done
+done

@@ -22,8 +22,6 @@ pub data Choice { plan: Plan, waiting: List<Waiting> }
 // No truck can go. The reason is that of the orders that must go, if any, or else of the list.
 pub data NoLoad { reason: Refusal, has_must_orders: Bool }
 
-type Step = goes(Order) | all_wait(List<Waiting>)
-
 spec fn waits(waiting: [Waiting], pallet: Pallet) -> Bool {
   any entry in waiting { entry.order == orders.of(pallet) }
 }
@@ -95,22 +93,31 @@ pub fn choose(truck: Truck, listed: [Pallet], effort: Effort = 1) -> Choice {
     }
   }
 
-  whole_list = match search.outcome(truck, listed, effort) {
-    :found(plan) => {
-      proof whole_orders_do_no_harm(listed, plan.load.map(placed => placed.pallet), [])
-      return Choice { plan, waiting: [] }
+  // A search that gives up is slow. So a load that overflows the floor is only searched for the
+  // words of its refusal, once it's known that they'll be printed.
+  var whole_list: Refusal? = none
+  if not tiles.overflow(truck.floor, listed) {
+    match search.outcome(truck, listed, effort) {
+      :found(plan) => {
+        proof whole_orders_do_no_harm(listed, plan.load.map(placed => placed.pallet), [])
+        return Choice { plan, waiting: [] }
+      }
+      :refused(reason) => whole_list = reason
     }
-    :refused(reason) => reason
   }
 
-  waiting = left_behind(truck, listed, effort)
-  load = orders.without(listed, line_of(waiting))
-  prove load == listed.filter(pallet => not waits(waiting, pallet))
-  if load.is_empty() { fail NoLoad { reason: whole_list, has_must_orders: false } }
+  var trials = Trials.new(truck, effort)
+  line = left_behind(edit trials, listed)
+  load = orders.without(listed, line)
+  if load.is_empty() {
+    fail NoLoad { reason: whole_list else why_refused(edit trials, listed), has_must_orders: false }
+  }
 
   // An order is only taken if it gets a plan, so a load that's refused has just the must orders.
   match search.outcome(truck, load, effort) {
     :found(plan) => {
+      waiting = with_reasons(edit trials, listed, line)
+      prove load == listed.filter(pallet => not waits(waiting, pallet))
       proof whole_orders_do_no_harm(listed, plan.load.map(placed => placed.pallet), waiting)
       Choice { plan, waiting }
     }
@@ -122,17 +129,20 @@ pub fn line_of(waiting: [Waiting]) -> List<Order> { waiting.map(entry => entry.o
 
 // Every order that isn't in line has been taken. Each time, it starts again from the head of the
 // line, since the last one that was taken may be the counterweight that another needs.
-fn left_behind(truck: Truck, listed: [Pallet], effort: Effort) -> List<Waiting> {
-  claim are_whole_orders(listed, result)
-  claim every entry in result {
-    refusal(truck, load_with(listed, line_of(result), entry.order), effort) == entry.reason
+fn left_behind(edit trials: Trials, listed: [Pallet]) -> List<Order> {
+  spec truck = (old trials).truck
+  spec effort = (old trials).effort
+  claim trials.truck == truck and trials.effort == effort
+  claim every j in 0..result.size {
+    every i in 0..j { result[i] != result[j] }
   }
 
-  claim line_of(result) == orders.line_up(listed)
-    or refusal(truck, orders.without(listed, line_of(result)), effort) is none
+  claim every order in result { not orders.must_go(listed, order) }
+  claim result == orders.line_up(listed)
+    or refusal(truck, orders.without(listed, result), effort) is none
 
-  var line = orders.line_up(listed), trials = Trials.new(truck, effort)
-  loop {
+  var line = orders.line_up(listed)
+  while first_to_go(edit trials, listed, line) is some(taken) {
     invariant every j in 0..line.size {
       every i in 0..j { line[i] != line[j] }
     }
@@ -141,21 +151,18 @@ fn left_behind(truck: Truck, listed: [Pallet], effort: Effort) -> List<Waiting> 
     invariant line == orders.line_up(listed)
       or refusal(truck, orders.without(listed, line), effort) is none
 
-    match next_step(edit trials, listed, line) {
-      :goes(taken) => line.retain(order => order != taken)
-      :all_wait(waiting) => return waiting
-    }
+    line.retain(order => order != taken)
   }
+
+  line
 }
 
 // Finds the first order in line that gets a plan together with all that has been taken.
-//
-// A search that gives up is slow, and would be run again after each order that's taken. So a load
-// that overflows the floor is only searched at the end, for the words of its refusal.
-fn next_step(edit trials: Trials, listed: [Pallet], line: [Order]) -> Step {
+fn first_to_go(edit trials: Trials, listed: [Pallet], line: [Order]) -> Order? {
   spec truck = (old trials).truck
   spec effort = (old trials).effort
-  claim if result is :goes(order) {
+  claim trials.truck == truck and trials.effort == effort
+  claim if result is some(order) {
     any at in 0..line.size {
       line[at] == order
         and refusal(truck, load_with(listed, line, order), effort) is none
@@ -167,30 +174,22 @@ fn next_step(edit trials: Trials, listed: [Pallet], line: [Order]) -> Step {
     }
   }
 
-  claim if result is :all_wait(waiting) {
-    line_of(waiting) == line and every entry in waiting {
-      entry.pallets == orders.pallets_of(listed, entry.order)
-        and refusal(truck, load_with(listed, line, entry.order), effort) == entry.reason
+  for order in line {
+    load = load_with(listed, line, order)
+    if not tiles.overflow(trials.truck.floor, load) and trials.refusal(load) is none {
+      return order
     }
   }
 
-  var reasons = List<Refusal?>()
-  for at, order in line {
-    invariant reasons.size == at
-    invariant every i in 0..at {
-      if reasons[i] is some(reason) {
-        refusal(truck, load_with(listed, line, line[i]), effort) == reason
-      } else {
-        tiles.overflow(truck.floor, load_with(listed, line, line[i]))
-      }
-    }
+  none
+}
 
-    load = load_with(listed, line, order)
-    if tiles.overflow(trials.truck.floor, load) {
-      reasons.push(none)
-    } else {
-      reasons.push(trials.refusal(load) else return :goes(order))
-    }
+fn with_reasons(edit trials: Trials, listed: [Pallet], line: [Order]) -> List<Waiting> {
+  spec truck = (old trials).truck
+  spec effort = (old trials).effort
+  claim line_of(result) == line and every entry in result {
+    entry.pallets == orders.pallets_of(listed, entry.order)
+      and refusal(truck, load_with(listed, line, entry.order), effort) == entry.reason
   }
 
   var waiting = List<Waiting>()
@@ -202,13 +201,16 @@ fn next_step(edit trials: Trials, listed: [Pallet], line: [Order]) -> Step {
         and refusal(truck, load_with(listed, line, line[i]), effort) == waiting[i].reason
     }
 
-    reason = reasons[at]
-      else trials.refusal(load_with(listed, line, order))
-      else panic("a load that overflows the floor gets no plan")
+    reason = why_refused(edit trials, load_with(listed, line, order))
     waiting.push(Waiting { order, pallets: orders.pallets_of(listed, order), reason })
   }
 
-  :all_wait(waiting)
+  waiting
+}
+
+// The load has to have been refused already, or to overflow the floor.
+fn why_refused(edit trials: Trials, load: [Pallet]) -> Refusal {
+  trials.refusal(load) else panic("a load that was passed over gets no plan")
 }
 
 fn refusal(truck: Truck, load: [Pallet], effort: Effort) -> Refusal? {

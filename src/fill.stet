@@ -2,12 +2,10 @@
 import ./orders { Order }
 import ./pallets { Pallet }
 import ./plan { Plan }
-import ./search { Effort, Refusal }
-import ./stowage { Placed }
+import ./search { Effort, Refusal, refusal }
 import ./tiles
 import ./trials { Trials }
 import ./truck { Truck }
-import ./windows
 
 part proofs/fill
 
@@ -84,7 +82,7 @@ pub fn choose(truck: Truck, listed: [Pallet], effort: Effort = 1) -> Choice {
     }
   }
 
-  claim if refusal(truck, listed, effort) is none { succeeds and result.waiting.is_empty() }
+  claim if refusal(truck, listed, effort) returns none { succeeds and result.waiting.is_empty() }
   claim if fails NoLoad { reason, has_must_orders } {
     if has_must_orders {
       refusal(truck, orders.without(listed, orders.line_up(listed)), effort) == reason
@@ -117,7 +115,7 @@ pub fn choose(truck: Truck, listed: [Pallet], effort: Effort = 1) -> Choice {
   match search.outcome(truck, load, effort) {
     :found(plan) => {
       waiting = with_reasons(edit trials, listed, line)
-      prove load == listed.filter(pallet => not waits(waiting, pallet))
+      proof line_is_what_waits(listed, waiting)
       proof whole_orders_do_no_harm(listed, plan.load.map(placed => placed.pallet), waiting)
       Choice { plan, waiting }
     }
@@ -210,21 +208,10 @@ fn with_reasons(edit trials: Trials, listed: [Pallet], line: [Order]) -> List<Wa
 
 // The load has to have been refused already, or to overflow the floor.
 fn why_refused(edit trials: Trials, load: [Pallet]) -> Refusal {
+  claim trials.truck == (old trials).truck and trials.effort == (old trials).effort
+  claim refusal(trials.truck, load, trials.effort) == result
+
   trials.refusal(load) else panic("a load that was passed over gets no plan")
-}
-
-fn refusal(truck: Truck, load: [Pallet], effort: Effort) -> Refusal? {
-  claim if result is none {
-    any hole_mm: Int {
-      any placed: List<Placed> { plan.keeps_every_rule(truck, load, hole_mm, placed) }
-    }
-  }
-
-  claim if result is some(:impossible(reason)) {
-    windows.is_true_of(reason, truck, load) and plan.has_no_plan(truck, load)
-  }
-
-  if search.outcome(truck, load, effort) is :refused(reason) { reason } else { none }
 }
 
 // Returns the pallets that would go if one order left the line.

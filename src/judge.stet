@@ -23,7 +23,7 @@ pub data Score {
   overhang_mm: Int,  // How far the load sticks out of the door.
   miss_kg: F64,      // How much weight is on the wrong axles, added up over the legs.
   flaws: F64,
-}
+} where overhang_mm >= 0 and miss_kg >= 0.0
 
 pub fn Score.is_legal(self) -> Bool { @overhang_mm == 0 and @miss_kg == 0.0 }
 
@@ -32,6 +32,9 @@ pub fn Score.distance(self) -> F64 { F64(@overhang_mm) + @miss_kg }
 
 // Fitting the floor comes first, so that a load which fits is never said to be too long.
 pub fn Score.beats(self, other: Score) -> Bool {
+  // A legal order beats any other, and only another legal one can beat it.
+  claim if @is_legal() != other.is_legal() { result == @is_legal() }
+
   (@overhang_mm, @miss_kg, @flaws) < (other.overhang_mm, other.miss_kg, other.flaws)
 }
 

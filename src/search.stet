@@ -109,6 +109,8 @@ fn solve(given: Puzzle, effort: Effort) -> Attempt {
 
 // Returns how the search falls short on a puzzle, or none if it finds a plan.
 pub fn miss(given: Puzzle, effort: Effort) -> NotFound? {
+  claim if is_soon_found(given) { result is none }
+
   _ = solve(given, effort) catch reason { return reason }
   none
 }
@@ -134,21 +136,47 @@ pub fn outcome(truck: Truck, listed: [Pallet], effort: Effort) -> Outcome {
   :found(found)
 }
 
+// What the whole search says of a load, with no shortcut. Only claims use it.
+pub fn refusal(truck: Truck, load: [Pallet], effort: Effort) -> Refusal? {
+  claim if result is none {
+    any hole_mm: Int {
+      any placed: List<Placed> { plan.keeps_every_rule(truck, load, hole_mm, placed) }
+    }
+  }
+
+  claim if result is some(:impossible(reason)) {
+    windows.is_true_of(reason, truck, load) and plan.has_no_plan(truck, load)
+  }
+
+  if outcome(truck, load, effort) is :refused(reason) { reason } else { none }
+}
+
 // Whether the first round from either start passes a legal order. The rest of the search only
 // improves on that, so the load gets a plan. False only means that a search is needed to tell.
 pub fn is_soon_found(given: Puzzle) -> Bool {
   judge = Judge.new(given.truck, given.kinds, given.holes)
-  starts = first_orders(judge)
+  passes_legal(judge, first_orders(judge))
+}
+
+fn passes_legal(judge: Judge, starts: [List<Slot>]) -> Bool {
+  claim if result {
+    any round in 0..starts.size { gets_legal(judge, starts[round], tidy, round) }
+  }
+
   parallel
     .filled_by(starts.size, at => until_legal(judge, starts[at], tidy, at).best.score.is_legal())
     .has(true)
 }
 
 fn first_orders(judge: Judge) -> List<List<Slot>> {
+  claim result.size == 2
+
   [false, true].map(is_dense => moves.first_order(judge.truck.floor, judge.listed, is_dense))
 }
 
 fn best_attempt(given: Puzzle, effort: Effort) -> Attempt {
+  claim if is_soon_found(given) { result.score.is_legal() }
+
   judge = Judge.new(given.truck, given.kinds, given.holes)
   starts = first_orders(judge)
   var best = Round.new(judge, starts[0], tidy, 0).best
@@ -156,6 +184,7 @@ fn best_attempt(given: Puzzle, effort: Effort) -> Attempt {
   // If no tidy round finds a legal order, later ones look for any, however many braces it needs.
   tidy_end = tidy_rounds * effort
   best = improved(judge, starts, best, tidy, 0, tidy_end)
+  prove best.score.is_legal() or not passes_legal(judge, starts)
   best = improved(judge, starts, best, rescue, tidy_end, tidy_end + rescue_rounds * effort)
 
   best = polished(judge, best, effort)
@@ -183,8 +212,18 @@ fn improved(
     }
   }
 
+  // No legal order is lost.
+  claim if so_far.score.is_legal() { result.score.is_legal() }
+  claim result.score.is_legal() or every round in from..to {
+    not gets_legal(judge, starts[round % starts.size], cooling, round)
+  }
+
   var best = so_far, done = from
   while done < to and not cooling.is_content_with(best) {
+    invariant best.score.is_legal() or every round in from..done {
+      not gets_legal(judge, starts[round % starts.size], cooling, round)
+    }
+
     batch = run_rounds(judge, starts, cooling, done, min(rounds_at_once, to - done))
     done += batch.size
     for found in take batch {
@@ -202,9 +241,12 @@ fn polished(judge: Judge, take start: Attempt, effort: Effort) -> Attempt {
     }
   }
 
+  claim if start.score.is_legal() { result.score.is_legal() }
+
   var best = start
   for round in 0..polish_rounds * effort {
-    best = run_rounds(judge, [best.slots], polish, round, 1)[0]
+    found = run_rounds(judge, [copy best.slots], polish, round, 1)[0]
+    if found.score.beats(best.score) { best = found }
   }
 
   best
@@ -224,6 +266,12 @@ fn run_rounds(
     identical(result[at], anneal(judge, starts[(first + at) % starts.size], cooling, first + at))
   }
 
+  claim every at in 0..count {
+    if gets_legal(judge, starts[(first + at) % starts.size], cooling, first + at) {
+      result[at].score.is_legal()
+    }
+  }
+
   parallel.filled_by(
     count,
     at => anneal(judge, starts[(first + at) % starts.size], cooling, first + at),
@@ -232,9 +280,17 @@ fn run_rounds(
 
 // Returns the best order that it passes, which is no worse than `start`.
 fn anneal(judge: Judge, start: [Slot], cooling: Cooling, seed: Int) -> Attempt {
+  claim if gets_legal(judge, start, cooling, seed) { result.score.is_legal() }
+
   var round = until_legal(judge, start, cooling, seed)
   while round.steps_left > 0 { round.step() }
   round.best
+}
+
+spec fn gets_legal(judge: Judge, start: [Slot], cooling: Cooling, seed: Int) -> Bool {
+  opaque
+  until_legal(judge, start, cooling, seed) returns _
+    and until_legal(judge, start, cooling, seed).best.score.is_legal()
 }
 
 // Begins a round, and returns it once it has passed a legal order, or is over.
@@ -270,6 +326,8 @@ fn Round.new(take judge: Judge, start: [Slot], cooling: Cooling, seed: Int) -> R
 }
 
 fn Round.step(edit self) {
+  claim if (old @best).score.is_legal() { @best.score.is_legal() }
+
   @trial.clear()
   @trial.extend(@current.slots)
   vary(@judge, @cooling, edit @trial, edit @rng)

@@ -9,11 +9,16 @@ pub type Trials {
   pub readonly effort: Effort,
   misses: Map<Puzzle, NotFound> = Map(),
 }
+  claim every given, reason in @misses { search.miss(given, @effort) == reason }
 
 pub fn Trials.new(truck: Truck, effort: Effort) -> Trials { Trials { truck, effort } }
 
 // Returns why the search refuses a load, or none if it finds a plan.
 pub fn Trials.refusal(edit self, load: [Pallet]) -> Refusal? {
+  require load.size > 0
+  claim @truck == old @truck and @effort == old @effort
+  claim result == search.refusal(@truck, load, @effort)
+
   given = puzzle.of(@truck, load) catch reason { return :impossible(reason) }
   if @misses.get(given) is some(reason) { return :not_found(reason) }
   if search.is_soon_found(given) { return none }

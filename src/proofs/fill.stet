@@ -24,3 +24,12 @@ proof fn whole_orders_do_no_harm(listed: [Pallet], aboard: [Pallet], waiting: [W
   orders_have_their_pallets(listed, waiting)
   prove is_permutation(aboard + waiting.flat_map(entry => entry.pallets), listed)
 }
+
+proof fn line_is_what_waits(listed: [Pallet], waiting: [Waiting]) {
+  claim listed.filter(pallet => not line_of(waiting).has(orders.of(pallet)))
+    == listed.filter(pallet => not waits(waiting, pallet))
+
+  prove every pallet in listed {
+    line_of(waiting).has(orders.of(pallet)) == waits(waiting, pallet)
+  }
+}

@@ -1,10 +1,10 @@
 # Notes
 
 ## Open questions about the spec
-- When only some of a line's pallets wait, `--rest` keeps the line's id and lowers its `quantity`.
-  So the next truck numbers them afresh: `RESIN-18` to `RESIN-20` become `RESIN-1` to `RESIN-3`,
-  which the first truck has too, and a single one becomes `RESIN`. Does that matter on the dock?
-  Keeping their names would take a line each, or a column for the first number.
+- If the `must` orders miss the floor so narrowly that only a search can tell, each other order is
+  still tried with them, and 100 unlike ones take about two minutes. May they be refused as soon as
+  their own best try is too long? That would take a second, but a search with one more order might
+  have found a plan, so it could change a page. For now, every page is kept.
 
 ## Rules that must always hold
 1. Every pallet that I listed is in the plan once, wholly on the floor, and overlaps no other. With
@@ -70,8 +70,12 @@
   or bars. A line that has only spaces and separators is skipped, even above the header.
 - Spaces inside a name aren't merged, so two don't match one. A pallet with no order doesn't join
   an order that's named like its id.
+- A no-break space is a plain one only in an `id` or an `order`. In a heading or any other cell, it's
+  refused.
 - A priority's number is digits, with or without a `+`, and may be as large as a stop's. A
   quantity is written the same way, so `+03` is 3, and `3.0` is refused.
+- A line that's split between two trucks is numbered afresh on the second, since like pallets can
+  stand in for each other. If just one waits, it gets the line's id.
 - A line's id is taken even if its pallets are numbered. If a line repeats several names, the refusal
   gives its id if that's one of them, and otherwise the first of its pallets that is.
 - If every order is `must` and there's no plan, the refusal still begins "for just the orders that

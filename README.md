@@ -63,11 +63,23 @@ The second takes those four, and its page ends with `LEFT BEHIND: none`.
 existing FILE, but never an input, and a refusal leaves it untouched. If only some of a line's pallets
 wait, the line is there once, with their number as its `quantity`.
 
-Sixty pallets in twenty orders usually take 1 to 15 seconds on four cores, and up to three times that
-on one. Each search that gives up takes a second or so. The slowest dock that we could make took 90
-seconds: several urgent orders of mixed sizes nearly fit, and got another chance after each of ten
-cartons. Pallets with no `order` are tried one by one, so a line of 100 light ones, of which 32 fit
-on the floor, took 30 seconds.
+These times are on four cores, and may be three times as long on one. What takes the time is a search
+that gives up: about a second for 30 pallets, and five for 160. Like pallets share one such search,
+whether they have one line or a line each, and it's run again after each order that's taken.
+
+| Dock | Seconds |
+|-|-:|
+| 31 `must` pallets where the floor takes 30, and 100 others, like or unlike | 1 |
+| 100 like pallets, of which 30 fit | 2 |
+| 285 like cartons, of which 284 go | 2 |
+| 300 pallets of three kinds, of which 160 fit | 12 |
+| 45 large pallets of one to three kinds, and 15 cartons that give them second chances | 15 |
+| The same, but with no two large pallets of one weight | 180 |
+| 400 cartons for three stops, of which 324 fit | 26 |
+
+So many unlike orders that nearly fit are still slow. That includes `must` orders that miss the floor
+so narrowly that only a search can tell, since each other order is then tried with them. With the
+floor 2,400 mm wide, 29 `must` pallets of 1,219 by 1,016 mm and 100 unlike others took 110 seconds.
 
 ## What it leaves to you
 - **With `--fill`, urgency decides, so this needn't be the heaviest possible load.** One light, urgent
@@ -144,6 +156,8 @@ measured back from the inside of the trailer's front wall, to the middle of a gr
     order is left behind. If the whole list gets a plan, nothing waits.
   - An order waits only if the search refuses it together with the final load, and its reason is that
     refusal. It's called impossible only if that is.
+  - The shortcuts change no answer. A load that's taken early does get a plan from the whole search,
+    and a refusal that's remembered from like pallets is the one that the search would give.
   - At the start, no order is in line behind a less urgent one. Each step takes the first in line
     that gets a plan.
   - The rest of "urgency decides" is only tested: that the line stays in order from step to step,
@@ -188,6 +202,7 @@ The proofs are about runs that finish. They don't rule out a crash.
   can be loaded in that order and leave at their stops, that a crew which follows the list of
   braces leaves nothing loose, has room for each and fits none for nothing, and the totals, the
   limits and the freight's center. It's run on the search's plans, and on randomly scattered or crowded ones.
+- How long `--fill` takes, on docks like the first five in the table above, and on drawn ones.
 - The diagram, on a few plans, and that its labels are always whole.
 - That the search finds a plan where there is one. It's tried on loads that were built around a
   known plan, in rows or in lanes, with 5 kg and no floor to spare. It may miss one, most often where
@@ -204,4 +219,5 @@ narrow gaps, and `crew` says what the list of braces has to do. The lemmas are i
 src/page.tests is the test's reader of the printed page.
 
 `fill` chooses among the `orders` by asking `search` about parts of the list. `tiles` spares it the
-searches that can't succeed.
+searches that can't succeed, and `trials` those that soon succeed or have already failed. A search
+is given only a `puzzle`, which is the same for loads of like pallets.

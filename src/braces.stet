@@ -193,14 +193,10 @@ fn is_blocked(gap: Gap, blocks: [Block]) -> Bool {
 
   var edge = gap.face.start
   while edge < gap.face.end {
-    invariant edge >= gap.face.start
+    // The blockers so far cover all of the width up to `edge`.
     invariant every mm in gap.face.start..edge { not passes_all(blocks, gap.span, mm) }
 
-    blocker = blocks.first_where(one => one.crosses(gap.span, edge)) else {
-      prove passes_all(blocks, gap.span, edge)
-      return false
-    }
-
+    blocker = blocks.first_where(one => one.crosses(gap.span, edge)) else return false
     edge = blocker.face.end
   }
 
@@ -238,10 +234,6 @@ pub fn on_trip(plan: Plan) -> List<Opening> {
   var openings = List<Opening>(), braced = List<Gap>()
   for done, leg in plan.legs.first_items(plan.legs.size - 1) {
     invariant openings.size == done and braced == in_place(plan.load, openings)
-    invariant done == 0 or have_room(plan.load, legs[done - 1].after_stop, braced)
-    invariant every opening in openings {
-      have_room(plan.load, opening.after_stop, opening.wide + opening.narrow + opening.put_back)
-    }
 
     proof room_stays(plan.load, legs[max(done - 1, 0)].after_stop, leg.after_stop, braced)
     openings.push(start_leg(plan.truck, plan.load, leg.after_stop, edit braced))
@@ -377,6 +369,8 @@ fn gaps_around(floor: Floor, one: Block, blocks: [Block], direction: Direction) 
   for done, other in lane {
     invariant is_gap_before(one, blocks, direction, before)
     invariant is_gap_after(one, blocks, direction, far_wall_of(floor, direction), after)
+
+    // None of the blocks so far is nearer on either side, and would hold it.
     invariant every i in 0..done {
       not (before.span.start < lane[i].span.end <= span.start
         and blocks_hold(blocks, lane[i], one, direction))

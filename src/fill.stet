@@ -193,11 +193,6 @@ fn with_reasons(edit trials: Trials, listed: [Pallet], line: [Order]) -> List<Wa
   var waiting = List<Waiting>()
   for at, order in line {
     invariant waiting.size == at
-    invariant every i in 0..at {
-      waiting[i].order == line[i]
-        and waiting[i].pallets == orders.pallets_of(listed, line[i])
-        and refusal(truck, load_with(listed, line, line[i]), effort) == waiting[i].reason
-    }
 
     reason = why_refused(edit trials, load_with(listed, line, order))
     waiting.push(Waiting { order, pallets: orders.pallets_of(listed, order), reason })

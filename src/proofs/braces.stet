@@ -51,10 +51,6 @@ proof fn lane_is_enough(one: Block, blocks: [Block], lane: [Block], gap: Gap) {
   require one.face.start <= gap.face.start, gap.face.end <= one.face.end
 
   claim is_open(gap, lane) == is_open(gap, blocks)
-
-  prove every mm in gap.face.start..gap.face.end {
-    passes_all(lane, gap.span, mm) == passes_all(blocks, gap.span, mm)
-  }
 }
 
 proof fn lines_agree(
@@ -85,14 +81,6 @@ proof fn holds_agree(
 
   claim blocks_hold(blocks, first, second, direction)
     == would_hold(load, after_stop, load[first.at], load[second.at], direction)
-
-  gap = between(first, second, direction)
-  prove every mm in gap.face.start..gap.face.end {
-    passes_all(blocks, gap.span, mm)
-      == is_clear(load, after_stop, direction, gap.span.start, gap.span.end, mm)
-  } by {
-    lines_agree(load, after_stop, direction, blocks, gap.span, mm)
-  }
 }
 
 // Whether a gap runs up to a block from a wall, or from a block that would hold it.
@@ -173,13 +161,6 @@ proof fn room_before_stops(
   claim if can_slide(truck.floor, load, after_stop, slide, truck.max_gap_mm + 1) {
     gap.span.end - gap.span.start > truck.max_gap_mm
   }
-
-  prove every other in blocks {
-    blocks_hold(blocks, other, one, direction)
-      == would_hold(load, after_stop, load[other.at], load[one.at], direction)
-  } by {
-    holds_agree(load, after_stop, direction, blocks, other, one)
-  }
 }
 
 proof fn room_after_stops(
@@ -199,12 +180,5 @@ proof fn room_after_stops(
   claim stops(truck.floor, load, after_stop, gap, slide)
   claim if can_slide(truck.floor, load, after_stop, slide, truck.max_gap_mm + 1) {
     gap.span.end - gap.span.start > truck.max_gap_mm
-  }
-
-  prove every other in blocks {
-    blocks_hold(blocks, one, other, direction)
-      == would_hold(load, after_stop, load[one.at], load[other.at], direction)
-  } by {
-    holds_agree(load, after_stop, direction, blocks, one, other)
   }
 }

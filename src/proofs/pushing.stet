@@ -98,17 +98,6 @@ proof fn blocks_are_in_order(throw: Throw, blocks: [Block]) {
   }
 
   claim are_in_order(throw, blocks)
-
-  prove every j in 0..blocks.size {
-    every i in 0..j {
-      if is_held(throw.way, blocks, blocks[j], blocks[i]) {
-        is_gap(throw, gap_to(throw.way, blocks[j], blocks[i]))
-      }
-    }
-  } by {
-    holds_agree(throw.load, throw.after_stop, throw.way.direction, blocks, blocks[i], blocks[j])
-    holds_agree(throw.load, throw.after_stop, throw.way.direction, blocks, blocks[j], blocks[i])
-  }
 }
 
 // A brace on one block's gap changes no travel before it.

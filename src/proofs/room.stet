@@ -19,16 +19,6 @@ spec fn is_unheld(throw: Throw, blocks: [Block], one: Block) -> Bool {
     }
 }
 
-proof fn is_wholly_beyond(throw: Throw, one: Block, other: Block) {
-  require stowage.is_well_stowed(throw.floor, throw.load)
-  require is_block_of(throw.load, throw.after_stop, throw.way.direction, one)
-  require is_block_of(throw.load, throw.after_stop, throw.way.direction, other)
-
-  claim if other.crosses(gap_to_wall(throw.floor, throw.way, one).span, middle_of(one)) {
-    distance(throw.way, one, other) >= 0
-  }
-}
-
 proof fn middle_is_clear(throw: Throw, blocks: [Block], one: Block, other: Block) {
   require is_unheld(throw, blocks, one), blocks.has(other)
   decreases distance(throw.way, one, other)
@@ -37,14 +27,11 @@ proof fn middle_is_clear(throw: Throw, blocks: [Block], one: Block, other: Block
   claim not other.crosses(to_wall.span, middle_of(one))
 
   if other.crosses(to_wall.span, middle_of(one)) {
-    is_wholly_beyond(throw, one, other)
     gap = gap_to(throw.way, one, other)
     if blocks.first_where(each => each.crosses(gap.span, middle_of(one))) is some(nearer) {
-      is_wholly_beyond(throw, one, nearer)
       middle_is_clear(throw, blocks, one, nearer)
     } else {
       prove passes_all(blocks, gap.span, middle_of(one))
-      prove is_held(throw.way, blocks, one, other)
     }
   }
 }
@@ -66,14 +53,6 @@ proof fn open_gap_has_room(load: [Placed], after_stop: Int, blocks: [Block], gap
   require are_blocks_of(load, after_stop, gap.direction, blocks), is_open(gap, blocks)
 
   claim has_room(load, after_stop, gap)
-
-  prove every mm in gap.face.start..gap.face.end {
-    if passes_all(blocks, gap.span, mm) {
-      is_clear(load, after_stop, gap.direction, gap.span.start, gap.span.end, mm)
-    }
-  } by {
-    lines_agree(load, after_stop, gap.direction, blocks, gap.span, mm)
-  }
 }
 
 proof fn nearest_have_room(
@@ -102,8 +81,6 @@ proof fn nearest_have_room(
         blocks,
         one,
       )
-    } else {
-      open_gap_has_room(load, after_stop, blocks, before)
     }
 
     if after.after is none {
@@ -112,8 +89,6 @@ proof fn nearest_have_room(
         blocks,
         one,
       )
-    } else {
-      open_gap_has_room(load, after_stop, blocks, after)
     }
   }
 }
@@ -128,16 +103,11 @@ proof fn travel_has_room(throw: Throw, blocks: [Block], travels: [Travel], brace
   claim has_room(throw.load, throw.after_stop, travels[at].gap)
 
   way = throw.way
-  prove is_reached(throw.floor, way, blocks, travels[..at], braced, travels[at])
-  prove is_least(throw.floor, way, blocks, blocks[at], travels[..at], braced, travels[at].mm)
   if travels[at].pushed is not none {
     open_gap_has_room(throw.load, throw.after_stop, blocks, travels[at].gap)
   } else if not braced.has(travels[at].gap) {
-    prove every i in 0..at { not is_held(way, blocks, blocks[at], blocks[i]) } by {
-      prove is_least(throw.floor, way, blocks, blocks[i], travels[..i], braced, travels[i].mm)
-    }
+    prove every i in 0..at { not is_held(way, blocks, blocks[at], blocks[i]) }
 
-    prove every i in at..blocks.size { distance(way, blocks[at], blocks[i]) < 0 }
     wall_has_room(throw, blocks, blocks[at])
   }
 }

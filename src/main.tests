@@ -55,6 +55,24 @@ test "the page that's printed is true of the files that were given" with scenari
   })
 }
 
+const spreadsheet_page: Str = embed "end_to_end/pages/spreadsheet.txt"
+
+test "a spreadsheet's list is planned, on a truck with wide gaps and no minimums" with scenarios {
+  with_examples(() => {
+    lenient = example_truck.replace("36250", `36250, "max_gap_mm": 300`)
+    write_file("truck", lenient.replace(`"min_kg": 4000, `, ""))
+    write_file(
+      "list",
+      "\u{feff};;;;;\r\nStop; ID ;Weight_KG;width_mm;length_mm;CAN_TURN\r\n"
+        + "5;Öl 1;900;1000;1200;\r\n5;\"Öl 2\";950;1000;1200;YES\r\n;;;;;\r\n"
+        + "20;TANK;1800;1400;2200;No\r\n20;KIT;300;800;1200;\r\n",
+    )
+    expect run_command("truck list") == CommandResult { stdout: spreadsheet_page }
+  })
+}
+
+const longer_search_page: Str = embed "end_to_end/pages/longer_search.txt"
+
 // A longer search finds a better plan for this list. If a change to the search makes the two plans
 // alike, find another list.
 test "--effort sets how long the search runs, and is 1 unless it's given" with scenarios {
@@ -64,7 +82,7 @@ test "--effort sets how long the search runs, and is 1 unless it's given" with s
   (vehicle, listed) = (truck.parse(example_truck), pallets.parse(list).pallets)
   usual = report.of_plan(search.find_plan(vehicle, listed, effort: 1))
   longer = report.of_plan(search.find_plan(vehicle, listed, effort: 2))
-  expect longer != usual
+  expect longer != usual and longer == longer_search_page
 
   with_examples(() => {
     write_file("list", list)
@@ -90,6 +108,18 @@ test "an impossible load says why, and exits with 1" with scenarios {
   })
 }
 
+// The trailer's axles are too light when they're empty, except in holes where the girder overloads
+// them.
+test "a load is impossible if each hole fails on some leg" with scenarios {
+  with_examples(() => {
+    write_file("truck", example_truck.replace("4300,", `4300, "min_kg": 4400,`))
+    expect run_on("GIRDER,16000,1000,18000,1,no\n") == refusal(
+      1,
+      "no plan is possible: no one hole of the slider keeps the axles within their limits on every leg",
+    )
+  })
+}
+
 test "a search that gives up says how near it came, and exits with 3" with scenarios {
   with_examples(() => {
     advice = "A higher --effort searches longer"
@@ -106,8 +136,10 @@ test "a search that gives up says how near it came, and exits with 3" with scena
 // A stands over the kingpin. The steer axle is over too, but only by 29 kg.
 test "a search that gives up doesn't pass a small excess off as how near it came" with scenarios {
   with_examples(() => {
-    expect run_on("A,1800,2500,12500,2,no\nB,14200,2500,1,1,no\n").stderr
-      .contains("the best try left the drive axles 1,929 kg over the limit at departure.")
+    expect run_on("A,1800,2500,12500,2,no\nB,14200,2500,1,1,no\n") == refusal(
+      3,
+      "no plan was found: the best try left the drive axles 1,929 kg over the limit at departure. A higher --effort searches longer",
+    )
   })
 }
 

@@ -137,6 +137,9 @@ test "if nothing can be taken, the whole list is refused" with scenarios {
       1,
       "no plan is possible: the vehicle would weigh 59,850 kg, and its limit is 36,250 kg",
     )
-    expect fill_from("A,9000,1300,100,1,,X,\nB,9000,1300,100,1,,X,\n").exit_code == 3
+    expect fill_from("A,9000,1300,100,1,,X,\nB,9000,1300,100,1,,X,\n") == refusal(
+      3,
+      "no plan was found: the best try was 2,000 mm too long for the floor. A higher --effort searches longer",
+    )
   })
 }

@@ -1,5 +1,5 @@
 // Lines that stand for several like pallets.
-import server/scenarios { read_file, run_command, write_file }
+import server/scenarios { CommandResult, read_file, run_command, write_file }
 import ../main { refusal, run_on, spelled_out, with_examples }
 import ./fill { fill_from }
 
@@ -52,6 +52,29 @@ test "with no order, some of a line's pallets may wait, and the rest counts them
 
     expect read_file("rest") == top + "RESIN;3;1219;1016;900;2;\n"
     expect run_command("truck rest") == run_on(spelled_out("RESIN-#,1219,1016,900,2,", 3))
+  })
+}
+
+const five_dies = quantity_header + "DIE,2400,2000,5000,1,5\n"
+const four_dies_page: Str = embed "pages/four_dies.txt"
+const last_die_page: Str = embed "pages/last_die.txt"
+
+test "if just one of a line's pallets waits, the second truck gives it the line's id"
+    with scenarios {
+  with_examples(() => {
+    write_file("dock", five_dies)
+    expect run_command("truck dock --fill --rest rest") == CommandResult { stdout: four_dies_page }
+    expect read_file("rest") == quantity_header + "DIE,2400,2000,5000,1,1\n"
+    expect run_command("truck rest") == CommandResult { stdout: last_die_page }
+  })
+}
+
+test "nothing is written or printed if a split line's rest has no folder" with scenarios {
+  with_examples(() => {
+    write_file("dock", five_dies)
+    result = run_command("truck dock --fill --rest missing/rest")
+    expect result.exit_code == 4 and result.stdout == "" and read_file("missing/rest") is none
+    expect result.stderr.starts_with("axleplan: the next truck's list can't be written: ")
   })
 }
 

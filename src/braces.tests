@@ -1,5 +1,5 @@
 import ./pallets { Pallet }
-import ./samples { at, pallet, round_truck }
+import ./samples { at, legal_plan, pallet, round_truck }
 import ./stowage
 import ./truck { Floor }
 
@@ -39,11 +39,7 @@ fn crate(front: Int, left: Int, along: Int, across: Int, stop: Int) -> Placed {
   }
 }
 
-fn trip_of(load: [Placed]) -> List<Opening> {
-  on_trip(
-    Plan.of(round_truck(), load.map(placed => placed.pallet), 11_000, load) else panic("it's legal")
-  )
-}
+fn trip_of(load: [Placed]) -> List<Opening> { on_trip(legal_plan(load)) }
 
 fn sideways(gaps: [Gap]) -> List<(Size?, Size?, Int)> {
   gaps

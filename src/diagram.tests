@@ -1,11 +1,10 @@
 import ./pallets { Pallet }
-import ./samples { at, pallet, round_truck }
+import ./samples { at, legal_plan, pallet, round_truck }
 import ./stowage
 import ./truck { Floor, Mm, Truck }
 
 fn drawn(floor: Floor, load: [Placed], hole_mm: Mm = 11_000) -> Text {
-  truck = Truck { ..round_truck(), floor }
-  draw(Plan.of(truck, load.map(placed => placed.pallet), hole_mm, load) else panic("it's legal"))
+  draw(legal_plan(load, Truck { ..round_truck(), floor }, hole_mm))
 }
 
 test "pallets, gaps and supports are drawn where they are" {

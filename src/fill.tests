@@ -4,8 +4,8 @@ import ./report
 import ./samples { round_truck }
 import ./windows
 
-// Today's answer for a list: its page, or its refusal.
-fn today(truck: Truck, listed: [Pallet]) -> Text {
+// Returns what a list gets without --fill, which is its page or its refusal.
+fn plain_answer(truck: Truck, listed: [Pallet]) -> Text {
   found = search.find_plan(truck, listed) catch e {
     return match e {
       windows.Impossible(reason) => report.of_impossible(reason)
@@ -26,10 +26,10 @@ fn rank(pallet: Pallet) -> Int {
   }
 }
 
-// Follows the ticket's four steps with no shortcuts, and with its own grouping. It returns the page
+// Follows the README's four steps with no shortcuts, and with its own grouping. It returns the page
 // or the refusal, and then a line for each order that waits.
 fn plain_choice(truck: Truck, listed: [Pallet]) -> List<Text> {
-  whole_list = today(truck, listed)
+  whole_list = plain_answer(truck, listed)
   if is_plan(whole_list) { return [whole_list] }
 
   var taken = List<Pallet>(), line = List<List<Pallet>>()
@@ -46,7 +46,7 @@ fn plain_choice(truck: Truck, listed: [Pallet]) -> List<Text> {
   var waiting = List<Text>()
   while waiting.size < line.size {
     order = line[waiting.size]
-    answer = today(truck, listed.filter(pallet => taken.has(pallet) or order.has(pallet)))
+    answer = plain_answer(truck, listed.filter(pallet => taken.has(pallet) or order.has(pallet)))
     if is_plan(answer) {
       taken += line.remove(waiting.size)
       waiting.clear()
@@ -56,7 +56,7 @@ fn plain_choice(truck: Truck, listed: [Pallet]) -> List<Text> {
   }
 
   if taken.is_empty() { return [whole_list] }
-  answer = today(truck, listed.filter(pallet => taken.has(pallet)))
+  answer = plain_answer(truck, listed.filter(pallet => taken.has(pallet)))
   if is_plan(answer) { [answer] + waiting } else { ["must: {answer}"] }
 }
 
@@ -85,7 +85,7 @@ fn dock(seed: Int) -> List<Pallet> {
   })
 }
 
-test "the choice is the one that the ticket's steps make" {
+test "the choice is the one that the four steps make with no shortcuts" {
   set_time_limit(120s)
   listed = dock(each(0..16))
   expect real_choice(round_truck(), listed) == plain_choice(round_truck(), listed)

@@ -210,7 +210,7 @@ type SmallCount = Int where 1 <= it <= 12
 
 data Entry { id: LikelyId, count: SmallCount?, is_fixed: Bool }
 
-// The ticket's rule, with nothing taken from the code.
+// Names a line's pallets as the README says, with nothing taken from the code.
 fn Entry.names(self) -> List<Text> {
   count = @count else 1
   var names = List<Text>()

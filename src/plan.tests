@@ -1,12 +1,8 @@
-import ./samples { at, pallet, round_truck }
+import ./samples { at, legal_plan, pallet, plan_of, round_truck }
 import ./truck { Axle }
 
-fn plan_of(load: [Placed], truck: Truck = round_truck(), hole_mm: Mm = 11_000) -> Plan? {
-  Plan.of(truck, load.map(placed => placed.pallet), hole_mm, load)
-}
-
 test "a plan has a leg for departure and for each stop, and its load runs from the front" {
-  plan = plan_of([at(10_400, 0, stop: 3), at(400, 0, stop: 7)]) else panic("it's legal")
+  plan = legal_plan([at(10_400, 0, stop: 3), at(400, 0, stop: 7)])
   expect plan.load.map(placed => placed.front) == [400, 10_400]
   expect plan.legs.map(leg => (leg.after_stop, leg.shown.drive, leg.shown.trailer, leg.total_kg))
     == [(0, 5_900, 5_400, 16_400), (3, 5_900, 4_400, 15_400), (7, 5_000, 4_400, 14_400)]

@@ -1,9 +1,9 @@
 import ./page
-import ./samples { at, crowded, round_truck, scattered }
+import ./samples { at, crowded, legal_plan, scattered }
 
 fn three_pallets() -> Plan {
   load = [at(400, 0, stop: 2), at(400, 1_500, stop: 1), at(1_600, 0, stop: 1, weight_kg: 500)]
-  Plan.of(round_truck(), load.map(placed => placed.pallet), 11_000, load) else panic("it's legal")
+  legal_plan(load)
 }
 
 // Two pallets are over the kingpin, and the third puts 60 kg on the trailer's axles.
@@ -52,8 +52,7 @@ test "a brace is listed once, on the leg that first needs it" {
 
 test "a later hole, a turned pallet and freight to the right are printed as they are" {
   load = [Placed { ..at(500, 1_300), is_turned: true }]
-  plan = Plan.of(round_truck(), [load[0].pallet], 12_000, load) else panic("it's legal")
-  printed = of_plan(plan)
+  printed = of_plan(legal_plan(load, hole_mm: 12_000))
   expect printed.contains("Rear axles: hole 2 of 2, 12,000 mm from the front wall\n")
   expect printed.contains("At departure  5,130   6,170    4,100  15,400  650 mm right\n")
   expect printed.contains("1  P          1  1,000         500      1,300  1,000   1,200  yes\n")

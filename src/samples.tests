@@ -3,7 +3,7 @@ import random
 import ./pallets { Pallet, Stop, Weight }
 import ./plan { Plan }
 import ./stowage { Placed }
-import ./truck { Axle, Floor, Slider, Tractor, Truck }
+import ./truck { Axle, Floor, Mm, Slider, Tractor, Truck }
 
 // Its round numbers can be worked by hand. In the first hole, the trailer's axles are 10 m behind
 // the kingpin, and the steer axle takes a tenth of what's on the kingpin.
@@ -27,6 +27,15 @@ pub fn pallet(stop: Stop = 1, weight_kg: Weight = 1_000) -> Pallet {
 
 pub fn at(front: Int, left: Int, stop: Stop = 1, weight_kg: Weight = 1_000) -> Placed {
   Placed { pallet: pallet(stop, weight_kg), front, left, is_turned: false }
+}
+
+// Returns the plan that has the pallets just where they're placed, or none if that breaks a rule.
+pub fn plan_of(load: [Placed], truck: Truck = round_truck(), hole_mm: Mm = 11_000) -> Plan? {
+  Plan.of(truck, load.map(placed => placed.pallet), hole_mm, load)
+}
+
+pub fn legal_plan(load: [Placed], truck: Truck = round_truck(), hole_mm: Mm = 11_000) -> Plan {
+  plan_of(load, truck, hole_mm) else panic("a sample keeps every rule")
 }
 
 // Returns a legal plan that's far less tidy than the search's, with pallets dropped wherever they
@@ -64,8 +73,7 @@ pub fn scattered(seed: Int) -> Plan {
     if load.size < 9 and stowage.follows_rules(truck.floor, load + [placed]) { load.push(placed) }
   }
 
-  hole_mm = truck.slider.holes_mm[rng.below(4)]
-  Plan.of(truck, load.map(placed => placed.pallet), hole_mm, load) else panic("it's legal")
+  legal_plan(load, truck, hole_mm: truck.slider.holes_mm[rng.below(4)])
 }
 
 // Returns a legal plan whose pallets stand close together, in uneven rows on a small floor, so that
@@ -97,5 +105,5 @@ pub fn crowded(seed: Int) -> Plan {
     if stowage.follows_rules(floor, load + [placed]) { load.push(placed) }
   }
 
-  Plan.of(truck, load.map(placed => placed.pallet), 11_000, load) else panic("it's legal")
+  legal_plan(load, truck)
 }

@@ -1,7 +1,7 @@
 import ./axles { Group }
 import ./plan { Plan }
 import ./planted
-import ./samples { pallet, round_truck, scattered }
+import ./samples { legal_plan, pallet, round_truck, scattered }
 import ./stowage { Placed }
 import ./truck { Axle, Tractor }
 
@@ -98,7 +98,7 @@ test "a pallet may have to stand at the front wall or the door, whichever way it
   crate = Pallet { ..pallet(weight_kg: 5_000), length_mm, width_mm, can_turn }
   front = each(0, 14_000 - depth(crate, is_turned))
   load = [Placed { pallet: crate, front, left: 0, is_turned }]
-  expect_hole_is_kept(Plan.of(round_truck(), [crate], 11_000, load) else panic("it's legal"))
+  expect_hole_is_kept(legal_plan(load))
 }
 
 test "a load may fill the whole floor" {

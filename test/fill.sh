@@ -1,15 +1,13 @@
 #!/bin/sh
 # Runs the built program, $PROGRAM, with --fill on full docks.
-set -e
-set -u
+. "$(dirname "$0")/common"
 
-examples=$(dirname "$0")/../examples
-header=id,length_mm,width_mm,weight_kg,stop,can_turn,order,priority
+header=$columns,can_turn,order,priority
 
 # Fills a truck from the list $1, and checks that its page begins with $2 and ends with $3. Each of
 # the list's pallets has to be either in the loading order or in rest.csv, once.
 expect_filled() {
-  "$PROGRAM" "$examples/truck.json" "$1" --fill --rest rest.csv > out
+  "$PROGRAM" "$truck" "$1" --fill --rest rest.csv > out
   grep -qF "Load plan: $2" out
   grep -qF "LEFT BEHIND: $3" out
   {

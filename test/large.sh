@@ -1,9 +1,7 @@
 #!/bin/sh
 # Runs the built program, $PROGRAM, on far more pallets than a trailer carries, and on the largest
 # numbers that it accepts.
-set -e
-
-header=id,length_mm,width_mm,weight_kg,stop
+. "$(dirname "$0")/common"
 
 # Checks that the plan in the file out has $1 pallets, and $2 legs whose axles add up to the total.
 expect_plan() {
@@ -15,19 +13,19 @@ expect_plan() {
     END { exit (pallets || legs || wrong) }'
 }
 
-awk -v header=$header 'BEGIN {
+awk -v header=$columns 'BEGIN {
   print header
   for (i = 0; i < 1000; i++) print "P" i ",200,180," 5 + i * 7 % 26 "," 1 + i % 20
 }' > many.csv
-"$PROGRAM" "$(dirname "$0")/../examples/truck.json" many.csv > out
+"$PROGRAM" "$truck" many.csv > out
 expect_plan 1000 21
 
 # Uneven sizes leave many narrow gaps, and with a stop each, they're added up on 1,000 legs.
-awk -v header=$header 'BEGIN {
+awk -v header=$columns 'BEGIN {
   print header
   for (i = 0; i < 1000; i++) print "P" i "," 120 + i * 13 % 70 "," 120 + i * 7 % 60 ",10," 1 + i
 }' > uneven.csv
-"$PROGRAM" "$(dirname "$0")/../examples/truck.json" uneven.csv > out
+"$PROGRAM" "$truck" uneven.csv > out
 expect_plan 1000 1001
 grep -qF '(narrow gaps add up)' out
 grep -qF '(put back)' out
@@ -44,6 +42,6 @@ cat > huge.json <<'JSON'
   "max_total_kg": 1000000
 }
 JSON
-printf '%s\n' $header P1,99999,100000,999996,9223372036854775807 P2,1,1,1,1 > huge.csv
+printf '%s\n' $columns P1,99999,100000,999996,9223372036854775807 P2,1,1,1,1 > huge.csv
 "$PROGRAM" huge.json huge.csv > out
 expect_plan 2 3

@@ -1,15 +1,11 @@
 #!/bin/sh
 # Runs the built program, $PROGRAM, on lists whose lines have the largest quantity.
-set -e
-set -u
-
-truck=$(dirname "$0")/../examples/truck.json
-header=id,length_mm,width_mm,weight_kg,stop
+. "$(dirname "$0")/common"
 
 # Writes counted.csv, with $1 lines of 100 pallets whose size and weight are $2, and spelled.csv,
 # with the same pallets on a line each.
 write_lists() {
-  awk -v header=$header -v lines="$1" -v cells="$2" 'BEGIN {
+  awk -v header=$columns -v lines="$1" -v cells="$2" 'BEGIN {
     print header ",quantity" > "counted.csv"
     print header > "spelled.csv"
     for (i = 0; i < lines; i++) {

@@ -1,11 +1,9 @@
 # What the scripts that limit the time of --fill have in common.
-example=$(dirname "$0")/../examples/truck.json
-truck=$example
-header=id,length_mm,width_mm,weight_kg,stop,quantity
+header=$columns,quantity
 
 # Fills the truck from dock.csv, and kills a run that takes over $1 seconds of the processor's time.
 # Unlike the clock's time, that hardly depends on the cores or on what else is running. A search
-# keeps about three cores busy, so 90 stands for a wait of 30 seconds.
+# keeps about three cores busy, so 90 stands for 30 seconds on the clock.
 fill_within() {
   (ulimit -t "$1" && exec "$PROGRAM" "$truck" dock.csv --fill > out 2> err)
 }

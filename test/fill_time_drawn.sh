@@ -1,8 +1,6 @@
 #!/bin/sh
-# Runs the built program, $PROGRAM, with --fill on drawn docks of the kinds in waits.sh.
-set -e
-set -u
-
+# Runs the built program, $PROGRAM, with --fill on drawn docks of the kinds in fill_time.sh.
+. "$(dirname "$0")/common"
 . "$(dirname "$0")/timed_fill"
 
 # Sets $drawn to a number from $1 to $2. The same ones come on every run.
@@ -27,8 +25,7 @@ draw_lines() {
 
 # Taking an order that easily fits costs next to nothing. These cartons leave floor to spare, and
 # only a lower limit on the whole vehicle keeps any back.
-sed 's/36250/33000/' "$example" > light.json
-truck=light.json
+use_changed_truck 36250 33000
 for _ in 1 2 3 4 5 6; do
   echo $header > dock.csv
   draw_lines 'A B C' '250 400' '200 300' '75 150' '85 100'
@@ -38,7 +35,7 @@ done
 
 # However many like pallets wait, they cost no more than one does. That's so even if each has a line
 # and an order of its own, anywhere in the list.
-truck=$example
+use_example_truck
 for _ in 1 2 3; do
   : > dock.csv
   draw_lines 'A B' '1100 1240' '900 1100' '100 400' '60 100'
@@ -54,7 +51,7 @@ for _ in 1 2 3; do
   [ "$(grep -c 'with it, no plan was found' out)" -ge 60 ]
 done
 
-# If the must orders are too many for the floor or too heavy, no other order adds to the wait. Small
+# If the must orders are too many for the floor or too heavy, no other order adds to the time. Small
 # cartons leave the whole list the area that it needs, so that would take a long search to refuse.
 for others in '50 100' '300 1200'; do
   for must in '3 100 400' '1 700 900'; do

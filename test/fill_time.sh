@@ -1,8 +1,6 @@
 #!/bin/sh
-# Runs the built program, $PROGRAM, with --fill on docks that mustn't keep a driver waiting.
-set -e
-set -u
-
+# Runs the built program, $PROGRAM, with --fill on full docks, and limits the time that each takes.
+. "$(dirname "$0")/common"
 . "$(dirname "$0")/timed_fill"
 
 # Expects the page that the lines $1 get by themselves, and then $2, which has the totals of what's
@@ -41,15 +39,14 @@ expect_page "$going C,1219,1016,450,1,8 BOX,400,300,20,1,7" "LEFT BEHIND: 20 pal
 12 $(too_long 464)
 8 $(too_long 64)"
 
-sed 's/"width_mm": 2500/"width_mm": 2400/' "$example" > narrow.json
-truck=narrow.json
+use_changed_truck '"width_mm": 2500' '"width_mm": 2400'
 printf '%s\n' $header P,1219,1016,500,1,45 BOX,400,300,20,1,15 > dock.csv
 fill_within 90
 expect_page 'P,1219,1016,500,1,28 BOX,400,300,20,1,8' "LEFT BEHIND: 24 pallets, 8,640 kg
 17 $(too_long 458)
 7 $(too_long 41)"
 
-truck=$example
+use_example_truck
 printf '%s\n' $header,priority M,1219,1016,400,1,31,must P,1200,800,300,2,100, > dock.csv
 expect_must_refused 3
 grep -qF "for just the orders that must go, $(too_long 256)" err

@@ -105,7 +105,7 @@ pub fn choose(truck: Truck, listed: [Pallet], effort: Effort = 1) -> Choice {
   }
 
   var trials = Trials.new(truck, effort)
-  line = left_behind(edit trials, listed)
+  line = take_orders(edit trials, listed)
   load = orders.without(listed, line)
   if load.is_empty() {
     fail NoLoad { reason: whole_list else why_refused(edit trials, listed), has_must_orders: false }
@@ -127,7 +127,7 @@ pub fn line_of(waiting: [Waiting]) -> List<Order> { waiting.map(entry => entry.o
 
 // Every order that isn't in line has been taken. Each time, it starts again from the head of the
 // line, since the last one that was taken may be the counterweight that another needs.
-fn left_behind(edit trials: Trials, listed: [Pallet]) -> List<Order> {
+fn take_orders(edit trials: Trials, listed: [Pallet]) -> List<Order> {
   spec truck = (old trials).truck
   spec effort = (old trials).effort
   claim trials.truck == truck and trials.effort == effort

@@ -1,4 +1,4 @@
-// Scores a loading order, quickly enough for the search to try millions.
+// Scores a loading sequence, quickly enough for the search to try millions.
 import ./pallets { Pallet }
 import ./rows { Layout, Row, Slot }
 import ./truck { Mm, Truck }
@@ -19,7 +19,7 @@ const spare_kg_bonus = 0.00002
 const wanted_spare_kg = 200.0
 
 pub data Score {
-  hole_mm: Mm,       // The hole that suits this order best.
+  hole_mm: Mm,       // The hole that suits this sequence best.
   overhang_mm: Int,  // How far the load sticks out of the door.
   miss_kg: F64,      // How much weight is on the wrong axles, added up over the legs.
   flaws: F64,
@@ -27,12 +27,12 @@ pub data Score {
 
 pub fn Score.is_legal(self) -> Bool { @overhang_mm == 0 and @miss_kg == 0.0 }
 
-// Returns how far the order is from being legal, where a millimeter counts as a kilogram.
+// Returns how far the sequence is from being legal, where a millimeter counts as a kilogram.
 pub fn Score.distance(self) -> F64 { F64(@overhang_mm) + @miss_kg }
 
 // Fitting the floor comes first, so that a load which fits is never said to be too long.
 pub fn Score.beats(self, other: Score) -> Bool {
-  // A legal order beats any other, and only another legal one can beat it.
+  // A legal sequence beats any other, and only another legal one can beat it.
   claim if @is_legal() != other.is_legal() { result == @is_legal() }
 
   (@overhang_mm, @miss_kg, @flaws) < (other.overhang_mm, other.miss_kg, other.flaws)
@@ -40,19 +40,19 @@ pub fn Score.beats(self, other: Score) -> Bool {
 
 pub type Judge {
   pub readonly truck: Truck,
-  pub readonly listed: List<Pallet>,
+  pub readonly pallets: List<Pallet>,
   holes: List<Hole>,
   layout: Layout = Layout.new(),
   moments: List<Int> = [],  // For each stop, of the leg that leads to it.
 }
 
-pub fn Judge.new(truck: Truck, listed: [Pallet], holes: [Hole]) -> Judge {
-  Judge { truck, listed: copy listed, holes: copy holes }
+pub fn Judge.new(truck: Truck, pallets: [Pallet], holes: [Hole]) -> Judge {
+  Judge { truck, pallets: copy pallets, holes: copy holes }
 }
 
 // The slots have to load later stops first.
 pub fn Judge.score(edit self, slots: [Slot]) -> Score {
-  @layout.arrange(@truck.floor, @listed, slots)
+  @layout.arrange(@truck.floor, @pallets, slots)
   worst_side_kg = @add_up_legs(slots)
   (hole_mm, miss_kg, spare_kg) = @best_hole()
 
@@ -76,11 +76,11 @@ fn Judge.add_up_legs(edit self, slots: [Slot]) -> F64 {
   var moment = 0, side_moment = 0, worst = 0
   @moments.clear()
   for at, slot in slots {
-    pallet = @listed[slot.pallet]
+    pallet = @pallets[slot.pallet]
     spot = @layout.spots[at]
     moment += pallet.weight_kg * (spot.front + spot.rear)
     side_moment += pallet.weight_kg * (spot.left + spot.right - width)
-    if at + 1 == slots.size or @listed[slots[at + 1].pallet].stop != pallet.stop {
+    if at + 1 == slots.size or @pallets[slots[at + 1].pallet].stop != pallet.stop {
       @moments.push(moment)
       worst = max(worst, side_moment.abs())
     }

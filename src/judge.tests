@@ -9,7 +9,7 @@ fn score_of(listed: [Pallet], slots: [Slot]) -> Score {
 type Gap = Int where 0 <= it <= 7_000
 type Heavy = Int where 1 <= it <= 7_000
 
-test "an order scores as legal just if some hole makes a plan of it" (
+test "a sequence scores as legal just if some hole makes a plan of it" (
   weights: [Heavy; 3],
   gaps: [Gap; 3],
 ) {
@@ -32,7 +32,7 @@ test "a pair scores better side by side than in file, and better still turned to
   expect abreast.beats(in_file) and turned.beats(abreast)
 }
 
-test "a legal order beats a tidier one that isn't" {
+test "a legal sequence beats a tidier one that isn't" {
   listed = [pallet(weight_kg: 12_000)]
   spaced = score_of(listed, [Slot { pallet: 0, gap_mm: 5_000 }])
   expect spaced.is_legal() and spaced.beats(score_of(listed, [Slot { pallet: 0 }]))

@@ -1,4 +1,4 @@
-// The loading orders that the search starts from, and the small changes that it tries.
+// The loading sequences that the search starts from, and the small changes that it tries.
 //
 // Every one keeps later stops first, and every pallet turned a way that it's allowed to stand.
 import random { Rng }
@@ -8,15 +8,15 @@ import ./stowage { breadth, depth }
 import ./truck { Floor, Mm }
 import ./windows { can_stand }
 
-// Returns an order with like pallets together. If `is_dense`, each is turned to take least floor.
-pub fn first_order(floor: Floor, listed: [Pallet], is_dense: Bool) -> List<Slot> {
-  var slots = List.filled_by(listed.size, at => Slot { pallet: at })
+// Returns a sequence with like pallets together. If `is_dense`, each is turned to take least floor.
+pub fn first_sequence(floor: Floor, pallets: [Pallet], is_dense: Bool) -> List<Slot> {
+  var slots = List.filled_by(pallets.size, at => Slot { pallet: at })
   for edit slot in slots {
-    turn(floor, listed, edit slot, is_dense and is_denser_turned(floor, listed[slot.pallet]))
+    turn(floor, pallets, edit slot, is_dense and is_denser_turned(floor, pallets[slot.pallet]))
   }
 
   slots.sort_by(slot => {
-    pallet = listed[slot.pallet]
+    pallet = pallets[slot.pallet]
     (-pallet.stop, depth(pallet, slot.is_turned), breadth(pallet, slot.is_turned))
   })
 
@@ -30,14 +30,14 @@ fn is_denser_turned(floor: Floor, pallet: Pallet) -> Bool {
 }
 
 // Turns the slot's pallet as wanted, unless it can only stand the other way.
-fn turn(floor: Floor, listed: [Pallet], edit slot: Slot, wanted: Bool) {
-  slot.is_turned = if can_stand(floor, listed[slot.pallet], wanted) { wanted } else { not wanted }
+fn turn(floor: Floor, pallets: [Pallet], edit slot: Slot, wanted: Bool) {
+  slot.is_turned = if can_stand(floor, pallets[slot.pallet], wanted) { wanted } else { not wanted }
 }
 
 // Makes one random change. The numbers are percentages.
-pub fn change(floor: Floor, listed: [Pallet], edit slots: List<Slot>, edit rng: Rng) {
+pub fn change(floor: Floor, pallets: [Pallet], edit slots: List<Slot>, edit rng: Rng) {
   at = rng.below(slots.size)
-  (first, end) = same_stop(listed, slots, at)
+  (first, end) = same_stop(pallets, slots, at)
   other = rng.between(first, end - 1)
   run_end = min(at + run_size(edit rng, slots.size), slots.size)
 
@@ -47,7 +47,7 @@ pub fn change(floor: Floor, listed: [Pallet], edit slots: List<Slot>, edit rng: 
       for i in [at, other] {
         // The pallet keeps either its own turn or its new place's.
         wanted = if rng.chance(0.5) { slots[i].is_turned } else { slots[at + other - i].is_turned }
-        turn(floor, listed, edit slots[i], wanted)
+        turn(floor, pallets, edit slots[i], wanted)
       }
     }
     25..=44 => {
@@ -58,7 +58,7 @@ pub fn change(floor: Floor, listed: [Pallet], edit slots: List<Slot>, edit rng: 
     }
     45..=59 => {
       wanted = not slots[at].is_turned
-      for edit slot in slots[at..run_end] { turn(floor, listed, edit slot, wanted) }
+      for edit slot in slots[at..run_end] { turn(floor, pallets, edit slot, wanted) }
     }
     60..=66 => slots[at].starts_row = not slots[at].starts_row
     67..=69 => for edit slot in slots[at..run_end] {
@@ -71,8 +71,8 @@ pub fn change(floor: Floor, listed: [Pallet], edit slots: List<Slot>, edit rng: 
 }
 
 // Puts some pallets of one width in single file, off a wall by the widths of a few others.
-pub fn move_to_lane(floor: Floor, listed: [Pallet], edit slots: [Slot], edit rng: Rng) {
-  widths = slots.map(slot => breadth(listed[slot.pallet], slot.is_turned))
+pub fn move_to_lane(floor: Floor, pallets: [Pallet], edit slots: [Slot], edit rng: Rng) {
+  widths = slots.map(slot => breadth(pallets[slot.pallet], slot.is_turned))
   var inset_mm = 0
   for _ in 0..rng.below(4) { inset_mm += widths[rng.below(slots.size)] }
   packing = Packing.inset(min(inset_mm, floor.width_mm))
@@ -87,10 +87,10 @@ pub fn move_to_lane(floor: Floor, listed: [Pallet], edit slots: [Slot], edit rng
 }
 
 // Returns the range of slots that share a stop with the one at `at`.
-fn same_stop(listed: [Pallet], slots: [Slot], at: Int) -> (Int, Int) {
-  stop = listed[slots[at].pallet].stop
-  first = slots.partition_point(slot => listed[slot.pallet].stop > stop)
-  (first, slots.partition_point(slot => listed[slot.pallet].stop >= stop))
+fn same_stop(pallets: [Pallet], slots: [Slot], at: Int) -> (Int, Int) {
+  stop = pallets[slots[at].pallet].stop
+  first = slots.partition_point(slot => pallets[slot.pallet].stop > stop)
+  (first, slots.partition_point(slot => pallets[slot.pallet].stop >= stop))
 }
 
 // A run is usually no more than a row.

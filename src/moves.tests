@@ -2,11 +2,11 @@ import ./samples { pallet, round_truck }
 
 const floor = round_truck().floor
 
-test "a first order has later stops first, and turns pallets only if it's dense" {
+test "a first sequence has later stops first, and turns pallets only if it's dense" {
   listed = [pallet(stop: 1), pallet(stop: 5), Pallet { ..pallet(stop: 3), can_turn: false }]
-  expect first_order(floor, listed, false).map(slot => (slot.pallet, slot.is_turned))
+  expect first_sequence(floor, listed, false).map(slot => (slot.pallet, slot.is_turned))
     == [(1, false), (2, false), (0, false)]
-  expect first_order(floor, listed, true).map(slot => slot.is_turned) == [true, false, true]
+  expect first_sequence(floor, listed, true).map(slot => slot.is_turned) == [true, false, true]
 }
 
 test "no change loses a pallet, or puts it out of turn or the wrong way round" (seed: u16) {
@@ -19,7 +19,7 @@ test "no change loses a pallet, or puts it out of turn or the wrong way round" (
     pallet(stop: 3),
   ]
 
-  var slots = first_order(floor, listed, each(false, true)), rng = random.new(seed)
+  var slots = first_sequence(floor, listed, each(false, true)), rng = random.new(seed)
   for _ in 0..200 {
     change(floor, listed, edit slots, edit rng)
     if rng.chance(0.2) { move_to_lane(floor, listed, edit slots, edit rng) }

@@ -65,11 +65,11 @@ fn read_rows(loading: Str) -> List<Row> {
 
   var rows = List<Row>()
   for line in lines[2..] {
-    [order, id, stop, kg, front, left, along, across, turned] = cells(line) else {
+    [position, id, stop, kg, front, left, along, across, turned] = cells(line) else {
       panic("a pallet has nine cells")
     }
 
-    expect number(order) == rows.size + 1 and turned is "yes" | "no"
+    expect number(position) == rows.size + 1 and turned is "yes" | "no"
     rows.push(Row {
       id,
       stop: number(stop),

@@ -14,7 +14,7 @@ pub data Leg {
 pub type Plan {
   pub readonly truck: Truck,
   pub readonly hole_mm: Mm,
-  pub readonly load: List<Placed>,  // From front to rear, which is an order to load them in.
+  pub readonly load: List<Placed>,  // From front to rear, as they can be loaded.
   pub readonly legs: List<Leg>,
 }
   claim @truck.slider.holes_mm.has(@hole_mm)

@@ -143,13 +143,13 @@ fn brace_narrow_gaps(truck: Truck, load: [Placed], after_stop: Int, edit braced:
     invariant every i in 0..done { is_secure(truck, load, after_stop, ways[i], braced) }
 
     spec earlier = braced
-    brace_lines(truck, load, after_stop, way, edit braced)
+    brace_one_way(truck, load, after_stop, way, edit braced)
     proof stays_secure(truck, load, after_stop, earlier, braced)
   }
 }
 
 // Works back from the wall, so a block's travel is known before those of any that could push it.
-fn brace_lines(truck: Truck, load: [Placed], after_stop: Int, way: Way, edit braced: List<Gap>) {
+fn brace_one_way(truck: Truck, load: [Placed], after_stop: Int, way: Way, edit braced: List<Gap>) {
   proved require stowage.is_well_stowed(truck.floor, load), have_room(load, after_stop, braced)
   claim braced.starts_with(old braced) and have_room(load, after_stop, braced)
   claim are_called_for(truck, load, after_stop, braced, (old braced).size)

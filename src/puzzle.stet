@@ -8,20 +8,20 @@ import ./windows { Hole }
 
 pub data Puzzle {
   truck: Truck,
-  kinds: List<Pallet>,  // One for each listed pallet, in the order of `sources`.
-  holes: List<Hole>,    // Those that are worth searching.
+  pallets: List<Pallet>,  // The listed ones, with no names, and sorted as in `sources`.
+  holes: List<Hole>,      // Those that are worth searching.
 }
 
 // Fails if the load is impossible.
 pub fn of(truck: Truck, listed: [Pallet]) -> Puzzle {
   holes = windows.usable_holes(truck, listed)
-  kinds =
+  pallets =
     sources(listed).map(at => Pallet { ..listed[at], id: "", order_name: "", priority: :blank })
-  Puzzle { truck, kinds, holes }
+  Puzzle { truck, pallets, holes }
 }
 
-// Returns where each of a puzzle's pallets is in the list. Those of one stop and footprint keep the
-// list's order, which is all of it that `moves.first_order` goes by.
+// Returns where each of a puzzle's pallets is in the list. Those of one stop and footprint stay
+// as they were listed, which is all of the list that `moves.first_sequence` goes by.
 pub fn sources(listed: [Pallet]) -> List<Size> {
   List.filled_by(listed.size, at => Size(at)).sorted_by(at => {
     pallet = listed[at]

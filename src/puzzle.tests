@@ -20,9 +20,9 @@ test "a puzzle's search starts from the very pallets that the list's would" (
   is_dense: Bool,
 ) {
   (truck, listed) = (round_truck(), mixed(seed))
-  start = moves.first_order(truck.floor, of(truck, listed).kinds, is_dense)
+  start = moves.first_sequence(truck.floor, of(truck, listed).pallets, is_dense)
   expect start.map(slot => Slot { ..slot, pallet: sources(listed)[slot.pallet] })
-    == moves.first_order(truck.floor, listed, is_dense)
+    == moves.first_sequence(truck.floor, listed, is_dense)
 }
 
 test "a like pallet makes the same puzzle under any name, and anywhere among unlike ones" (

@@ -1,4 +1,4 @@
-// Turns a loading order into rows on the floor.
+// Turns a loading sequence, which is a list of Slots, into rows on the floor.
 //
 // Pallets fill a row from one wall to the other, and each is then pushed forward until it meets
 // something. So no two overlap, and if later stops are loaded first, none is blocked. But the last
@@ -15,7 +15,7 @@ pub type Packing =
 
 // One pallet's turn to be loaded.
 pub data Slot {
-  pallet: Size,  // Its position in the pallet list.
+  pallet: Size,  // Its position among the pallets that are being loaded.
   is_turned: Bool = false,
   starts_row: Bool = false,  // Even if it would fit in the row before.
   gap_mm: Mm = 0,            // Space to leave ahead of its row.
@@ -35,7 +35,7 @@ pub data Row {
   reach_mm: Int,  // The rearmost edge of this row and all before it.
 }
 
-// The search lays out many orders, so one Layout's lists are used again for each.
+// The search lays out many sequences, so one Layout's lists are used again for each.
 pub type Layout {
   pub readonly spots: List<Spot> = [],  // One for each slot.
   pub readonly rows: List<Row> = [],
@@ -44,11 +44,11 @@ pub type Layout {
 pub fn Layout.new() -> Layout { Layout {} }
 
 // Each slot's pallet has to be turned so that it fits between the walls.
-pub fn Layout.arrange(edit self, floor: Floor, listed: [Pallet], slots: [Slot]) {
+pub fn Layout.arrange(edit self, floor: Floor, pallets: [Pallet], slots: [Slot]) {
   @spots.clear()
   @rows.clear()
   while @spots.size < slots.size {
-    var row = next_row(floor, listed, slots, @spots.size)
+    var row = next_row(floor, pallets, slots, @spots.size)
     lead = slots[row.first]
     count = row.end - row.first
     row.reach_mm = @reach_mm()
@@ -60,7 +60,7 @@ pub fn Layout.arrange(edit self, floor: Floor, listed: [Pallet], slots: [Slot]) 
         if at == (count + 1) / 2 { offset += row.spare_mm }
       }
 
-      pallet = listed[slot.pallet]
+      pallet = pallets[slot.pallet]
       width = breadth(pallet, slot.is_turned)
       left = if lead.starts_right { floor.width_mm - offset - width } else { offset }
       front = @free_from(left, left + width) + row.gap_mm
@@ -74,10 +74,10 @@ pub fn Layout.arrange(edit self, floor: Floor, listed: [Pallet], slots: [Slot]) 
   }
 }
 
-fn next_row(floor: Floor, listed: [Pallet], slots: [Slot], first: Size) -> Row {
+fn next_row(floor: Floor, pallets: [Pallet], slots: [Slot], first: Size) -> Row {
   var row = Row { first, end: first, spare_mm: floor.width_mm, gap_mm: 0, reach_mm: 0 }
   for slot in slots[first..] {
-    width = breadth(listed[slot.pallet], slot.is_turned)
+    width = breadth(pallets[slot.pallet], slot.is_turned)
     if row.end > first and (slot.starts_row or width > row.spare_mm) { break }
     row.end += 1
     row.spare_mm -= width
@@ -103,12 +103,12 @@ fn Layout.free_from(self, left: Int, right: Int) -> Int {
 // Returns how far the load reaches from the front wall.
 pub fn Layout.reach_mm(self) -> Int { @rows.last()?.reach_mm else 0 }
 
-// Returns where each pallet stands, in the list's order.
-pub fn place(floor: Floor, listed: [Pallet], slots: [Slot]) -> List<Placed> {
+// Returns where each of `pallets` stands, at its own position among them.
+pub fn place(floor: Floor, pallets: [Pallet], slots: [Slot]) -> List<Placed> {
   var layout = Layout.new()
-  layout.arrange(floor, listed, slots)
+  layout.arrange(floor, pallets, slots)
   List.filled_by(slots.size, at => at).sorted_by(at => slots[at].pallet).map(at => Placed {
-    pallet: listed[slots[at].pallet],
+    pallet: pallets[slots[at].pallet],
     front: layout.spots[at].front,
     left: layout.spots[at].left,
     is_turned: slots[at].is_turned,

@@ -42,7 +42,9 @@ type Side = Int where 1 <= it <= 2_500
 type Gap = Int where 0 <= it <= 500
 data Drawn { length: Side, width: Side, gap: Gap, flags: (Bool, Bool, Bool), packing: Packing }
 
-test "any order that loads later stops first is well stowed on a long floor" (drawn: List<Drawn>) {
+test "any sequence that loads later stops first is well stowed on a long floor" (
+  drawn: List<Drawn>,
+) {
   floor = Floor { length_mm: 100_000, width_mm: 2_500 }
   var listed = List<Pallet>(), slots = List<Slot>()
   for at, one in drawn.first_items(25) {

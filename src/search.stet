@@ -29,13 +29,14 @@ const rounds_at_once = 4
 
 data Attempt { slots: List<Slot>, score: Score }
 
-// How a round cools. A temperature is the cost, in braces, of a worse order that's often accepted.
+// How a round cools. A temperature is the cost, in braces, of a worse sequence that's often
+// accepted.
 data Cooling {
   hot: F64,
   cold: F64,
   tidiness: F64,
   makes_lanes: Bool = false,
-  stops_if_legal: Bool = false,  // No more such rounds are run once the best order is legal.
+  stops_if_legal: Bool = false,  // No more such rounds are run once the best sequence is legal.
 }
 
 fn Cooling.is_content_with(self, best: Attempt) -> Bool {
@@ -92,16 +93,16 @@ pub fn find_plan(truck: Truck, listed: [Pallet], effort: Effort = 1) -> Plan {
   sources = puzzle.sources(listed)
   slots = best.slots.map(slot => Slot { ..slot, pallet: sources[slot.pallet] })
   Plan.of(truck, listed, best.score.hole_mm, rows.place(truck.floor, listed, slots))
-    else panic("an order that scores as legal breaks a rule")
+    else panic("a sequence that scores as legal breaks a rule")
 }
 
-// Returns a legal order, or fails with NotFound.
+// Returns a legal sequence, or fails with NotFound.
 fn solve(given: Puzzle, effort: Effort) -> Attempt {
   best = best_attempt(given, effort)
   if best.score.overhang_mm > 0 { fail NotFound.too_long(best.score.overhang_mm) }
   if not best.score.is_legal() {
-    load = rows.place(given.truck.floor, given.kinds, best.slots)
-    fail worst_axle(given.truck, given.kinds, best.score.hole_mm, load)
+    load = rows.place(given.truck.floor, given.pallets, best.slots)
+    fail worst_axle(given.truck, given.pallets, best.score.hole_mm, load)
   }
 
   best
@@ -151,11 +152,11 @@ pub fn refusal(truck: Truck, load: [Pallet], effort: Effort) -> Refusal? {
   if outcome(truck, load, effort) is :refused(reason) { reason } else { none }
 }
 
-// Whether the first round from either start passes a legal order. The rest of the search only
+// Whether the first round from either start passes a legal sequence. The rest of the search only
 // improves on that, so the load gets a plan. False only means that a search is needed to tell.
 pub fn is_soon_found(given: Puzzle) -> Bool {
-  judge = Judge.new(given.truck, given.kinds, given.holes)
-  passes_legal(judge, first_orders(judge))
+  judge = Judge.new(given.truck, given.pallets, given.holes)
+  passes_legal(judge, first_sequences(judge))
 }
 
 fn passes_legal(judge: Judge, starts: [List<Slot>]) -> Bool {
@@ -168,20 +169,20 @@ fn passes_legal(judge: Judge, starts: [List<Slot>]) -> Bool {
     .has(true)
 }
 
-fn first_orders(judge: Judge) -> List<List<Slot>> {
+fn first_sequences(judge: Judge) -> List<List<Slot>> {
   claim result.size == 2
 
-  [false, true].map(is_dense => moves.first_order(judge.truck.floor, judge.listed, is_dense))
+  [false, true].map(is_dense => moves.first_sequence(judge.truck.floor, judge.pallets, is_dense))
 }
 
 fn best_attempt(given: Puzzle, effort: Effort) -> Attempt {
   claim if is_soon_found(given) { result.score.is_legal() }
 
-  judge = Judge.new(given.truck, given.kinds, given.holes)
-  starts = first_orders(judge)
+  judge = Judge.new(given.truck, given.pallets, given.holes)
+  starts = first_sequences(judge)
   var best = Round.new(judge, starts[0], tidy, 0).best
 
-  // If no tidy round finds a legal order, later ones look for any, however many braces it needs.
+  // If no tidy round finds a legal sequence, later ones look for any, however many braces it needs.
   tidy_end = tidy_rounds * effort
   best = improved(judge, starts, best, tidy, 0, tidy_end)
   prove best.score.is_legal() or not passes_legal(judge, starts)
@@ -212,7 +213,7 @@ fn improved(
     }
   }
 
-  // No legal order is lost.
+  // No legal sequence is lost.
   claim if so_far.score.is_legal() { result.score.is_legal() }
   claim result.score.is_legal() or every round in from..to {
     not gets_legal(judge, starts[round % starts.size], cooling, round)
@@ -278,7 +279,7 @@ fn run_rounds(
   )
 }
 
-// Returns the best order that it passes, which is no worse than `start`.
+// Returns the best sequence that it passes, which is no worse than `start`.
 fn anneal(judge: Judge, start: [Slot], cooling: Cooling, seed: Int) -> Attempt {
   claim if gets_legal(judge, start, cooling, seed) { result.score.is_legal() }
 
@@ -293,7 +294,7 @@ spec fn gets_legal(judge: Judge, start: [Slot], cooling: Cooling, seed: Int) -> 
     and until_legal(judge, start, cooling, seed).best.score.is_legal()
 }
 
-// Begins a round, and returns it once it has passed a legal order, or is over.
+// Begins a round, and returns it once it has passed a legal sequence, or is over.
 fn until_legal(judge: Judge, start: [Slot], cooling: Cooling, seed: Int) -> Round {
   var round = Round.new(judge, start, cooling, seed)
   while round.steps_left > 0 and not round.best.score.is_legal() { round.step() }
@@ -348,13 +349,13 @@ fn Round.step(edit self) {
 
 fn vary(judge: Judge, cooling: Cooling, edit slots: List<Slot>, edit rng: Rng) {
   if cooling.makes_lanes and rng.chance(0.5) {
-    moves.move_to_lane(judge.truck.floor, judge.listed, edit slots, edit rng)
+    moves.move_to_lane(judge.truck.floor, judge.pallets, edit slots, edit rng)
   } else {
-    moves.change(judge.truck.floor, judge.listed, edit slots, edit rng)
+    moves.change(judge.truck.floor, judge.pallets, edit slots, edit rng)
   }
 }
 
-// A hot search passes freely through illegal orders, and a cold one is driven out of them.
+// A hot search passes freely through illegal sequences, and a cold one is driven out of them.
 fn energy(score: Score, cooling: Cooling, temperature: F64) -> F64 {
   cooling.tidiness * score.flaws + 0.01 * score.distance() / temperature.sqrt()
 }
@@ -395,7 +396,7 @@ fn worst_axle(truck: Truck, listed: [Pallet], hole_mm: Mm, load: [Placed]) -> No
   }
 
   if worst_kg == 0 {
-    panic("an order that misses a window has every axle within its limits")
+    panic("a sequence that misses a window has every axle within its limits")
   }
 
   :axle(worst_stop, worst_group, worst_kg)

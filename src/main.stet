@@ -4,9 +4,10 @@ import io
 import system
 import ./fill
 import ./orders
-import ./pallets { Pallet, Sheet }
+import ./pallets { Pallet }
 import ./report
 import ./search { Effort, Refusal }
+import ./sheets { Sheet }
 import ./truck { Truck }
 import ./windows { Impossible }
 
@@ -121,11 +122,11 @@ fn run(options: Options) {
   claim before search.find_plan(_, _, effort) { effort == options.effort }
   claim before search.find_plan(given_truck, given_pallets, _) {
     (any truck.parse(_) returned parsed { parsed == given_truck })
-      and (options.fill or any pallets.parse(_) returned parsed { parsed.pallets == given_pallets })
+      and (options.fill or any sheets.parse(_) returned parsed { parsed.pallets == given_pallets })
   }
 
   claim before fill.choose(_, given_pallets, _) {
-    any pallets.parse(_) returned parsed { parsed.pallets == given_pallets }
+    any sheets.parse(_) returned parsed { parsed.pallets == given_pallets }
   }
 
   // What's printed is the page of the plan that was found, and nothing else.
@@ -134,7 +135,7 @@ fn run(options: Options) {
   }
 
   vehicle = read(options.truck, text => truck.parse(text))
-  sheet = read(options.pallets, text => pallets.parse(text))
+  sheet = read(options.pallets, text => sheets.parse(text))
   if options.rest is some(rest) {
     check_is_not_input(rest, options.truck)
     check_is_not_input(rest, options.pallets)

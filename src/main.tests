@@ -51,7 +51,7 @@ test "the page that's printed is true of the files that were given" with scenari
     list = each(example_pallets, header + "A,13000,2500,21000,4,no\nB,1200,1000,90,2,\n")
     write_file("list", list)
     result = run_command("truck list")
-    page.expect_true(result.stdout, truck.parse(example_truck), pallets.parse(list).pallets)
+    page.expect_true(result.stdout, truck.parse(example_truck), sheets.parse(list).pallets)
   })
 }
 
@@ -79,7 +79,7 @@ test "--effort sets how long the search runs, and is 1 unless it's given" with s
   list = header
     + "A,1200,1000,4000,1,\nB,1200,1000,3600,2,\nC,1200,1000,2700,1,\n"
     + "D,1200,1000,3400,1,\nE,1200,800,1600,1,\n"
-  (vehicle, listed) = (truck.parse(example_truck), pallets.parse(list).pallets)
+  (vehicle, listed) = (truck.parse(example_truck), sheets.parse(list).pallets)
   usual = report.of_plan(search.find_plan(vehicle, listed, effort: 1))
   longer = report.of_plan(search.find_plan(vehicle, listed, effort: 2))
   expect longer != usual and longer == longer_search_page

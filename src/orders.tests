@@ -1,7 +1,9 @@
+import ./sheets
+
 // Each line has an id, an order and a priority.
 fn list(lines: Str) -> List<Pallet> {
   rows = lines.words().map(line => "{line},1,1,1,1\n").join("")
-  pallets.parse("id,order,priority,length_mm,width_mm,weight_kg,stop\n{rows}").pallets
+  sheets.parse("id,order,priority,length_mm,width_mm,weight_kg,stop\n{rows}").pallets
 }
 
 fn ids(listed: [Pallet]) -> Text { listed.map(pallet => pallet.id).join(" ") }

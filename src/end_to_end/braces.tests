@@ -2,13 +2,13 @@
 import server/scenarios
 import ../main { example_truck, header, run_on, spelled_out, with_examples }
 import ../page
-import ../pallets
+import ../sheets
 import ../truck
 
 // Returns the list of braces without its title, once the whole page has been checked.
 fn braces_for(lines: Str) -> Text {
   printed = run_on(lines).stdout
-  page.expect_true(printed, truck.parse(example_truck), pallets.parse(header + lines).pallets)
+  page.expect_true(printed, truck.parse(example_truck), sheets.parse(header + lines).pallets)
   (_, some(braces)) = printed.cut_text("BRACES (gaps over 100 mm)\n") else panic("it has braces")
   braces.trim_end()
 }

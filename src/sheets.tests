@@ -73,6 +73,17 @@ test "a bad line is refused, with its number" () {
   expect refusal("{header}A,1200,800,500,1,yes\n{bad}\n").contains("line 3")
 }
 
+test "of a line's faults, a repeated id is named first, and then each cell in turn" {
+  (bad, problem) = each(
+    ("A,x,x,x", "A is listed twice"),
+    ("B,x,x,x", "can_turn"),
+    ("B,,x,x", "priority"),
+    ("B,,,x", "quantity"),
+  )
+  top = "length_mm,width_mm,weight_kg,stop,id,can_turn,priority,quantity\n"
+  expect refusal("{top}1,1,1,1,A,,,\n1,1,1,1,{bad}\n").starts_with("line 3: {problem}")
+}
+
 test "a column that's misspelled or missing is refused" {
   expect refusal(header.replace("can_turn", "can_trun")).contains(`unknown column "can_trun"`)
   expect refusal("id,length_mm,width_mm,weight_kg\nA,1,1,1\n").contains("stop")

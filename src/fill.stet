@@ -2,7 +2,8 @@
 import ./orders { Order }
 import ./pallets { Pallet }
 import ./plan { Plan }
-import ./search { Effort, Refusal, refusal }
+import ./schedule { Effort }
+import ./search { Refusal, refusal }
 import ./tiles
 import ./trials { Trials }
 import ./truck { Truck }

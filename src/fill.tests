@@ -1,4 +1,5 @@
 import random
+import ./misses
 import ./pallets { Priority }
 import ./report
 import ./samples { round_truck }
@@ -9,7 +10,7 @@ fn plain_answer(truck: Truck, listed: [Pallet]) -> Text {
   found = search.find_plan(truck, listed) catch e {
     return match e {
       windows.Impossible(reason) => report.of_impossible(reason)
-      search.NotFound(reason) => report.of_not_found(reason)
+      misses.NotFound(reason) => report.of_not_found(reason)
     }
   }
 

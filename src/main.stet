@@ -6,7 +6,8 @@ import ./fill
 import ./orders
 import ./pallets { Pallet }
 import ./report
-import ./search { Effort, Refusal }
+import ./schedule { Effort }
+import ./search { Refusal }
 import ./sheets { Sheet }
 import ./truck { Truck }
 import ./windows { Impossible }

@@ -4,9 +4,10 @@ import ./axles { Group }
 import ./braces { Gap }
 import ./diagram
 import ./fill { Choice, Waiting }
+import ./misses { NotFound }
 import ./pallets { Pallet }
 import ./plan { Leg, Plan }
-import ./search { NotFound, Refusal }
+import ./search { Refusal }
 import ./stowage { Placed }
 import ./windows { Impossible }
 

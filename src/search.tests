@@ -1,8 +1,9 @@
+import ./axles { Group }
 import ./page
 import ./planted
 import ./report
-import ./samples { pallet, round_truck, scattered }
-import ./truck { Axle, Floor }
+import ./samples { pallet, round_truck }
+import ./truck { Floor }
 
 fn on_floor(length_mm: Int, width_mm: Int) -> Truck {
   Truck { ..round_truck(), floor: Floor { length_mm, width_mm } }
@@ -11,7 +12,7 @@ fn on_floor(length_mm: Int, width_mm: Int) -> Truck {
 fn turned_count(plan: Plan) -> Int { plan.load.count(placed => placed.is_turned) }
 
 // Weighs one leg by a second working of the statics, in floating point.
-fn scale_reading(plan: Plan, after_stop: Int) -> [F64; 3] {
+pub fn scale_reading(plan: Plan, after_stop: Int) -> [F64; 3] {
   aboard = plan.load.filter(placed => placed.pallet.stop > after_stop)
   freight = aboard.map(p => (Int(p.pallet.weight_kg), F64(p.front + p.rear()) / 2.0))
   planted.scale_reading(plan.truck, plan.hole_mm, freight)
@@ -73,36 +74,6 @@ test "a search that gives up says which axle was over, and when" {
   expect find_plan(round_truck(), [heavy, long]) fails :axle(0, :steer | :drive, _)
 }
 
-// The limits are drawn below and above what a known load weighs, so several are missed at once.
-test "the miss that's reported is true, and is the largest of any group on any leg" (seed: u32) {
-  known = scattered(seed)
-  var rng = random.new(seed), truck = known.truck
-  [steer, drive, trailer] = Group.all.map(group => {
-    limit = max(known.legs[0].shown.on(group) + rng.between(-400, 200), 0)
-    Axle { ..group.axle(truck), min_kg: max(limit - rng.below(1_500), 0), max_kg: limit }
-  }) else panic("there are three groups")
-
-  truck = Truck { ..truck, steer, drive, trailer }
-
-  var misses = Map<(Int, Group), F64>()
-  for leg in known.legs {
-    for at, group in Group.all {
-      kg = scale_reading(known, leg.after_stop)[at]
-      axle = group.axle(truck)
-      misses[(leg.after_stop, group)] = kg - kg.clamp(F64(axle.min_kg), F64(axle.max_kg))
-    }
-  }
-
-  if misses.all((_, kg) => kg.abs() < 1.0) { return }
-  listed = known.load.map(placed => placed.pallet)
-  :axle(after_stop, group, excess_kg) = worst_axle(truck, listed, known.hole_mm, known.load) else {
-    panic("an axle is named")
-  }
-
-  expect (misses[(after_stop, group)] - F64(excess_kg)).abs() <= 1.0
-  expect misses.all((_, kg) => kg.abs() < F64(excess_kg.abs() + 1))
-}
-
 test "where it's free to choose, rows go to both walls and a gap is a round number" {
   listed = List.filled_by(8, at => pallet(weight_kg: 2_000 + 10 * at))
   plan = find_plan(round_truck(), listed)
@@ -120,19 +91,4 @@ test "long bundles are loaded in three lanes, one for each stop" {
   })
 
   expect_true_weights(find_plan(round_truck(), bundles + bundles))
-}
-
-test "a load that's soon found gets a plan" {
-  set_time_limit(120s)
-  load = planted.plant(each(:rows, :lanes), each(0..4), spare_kg: 5)
-  listed = load.listed + load.listed.first_items(each(0, 1))
-  given = puzzle.of(load.truck, listed) catch _ { return }
-  expect not is_soon_found(given) or outcome(load.truck, listed, 1) is :found(_)
-}
-
-// The first is legal as it starts, and the second only once it's set back from the nose.
-test "an easy load is soon found" {
-  expect is_soon_found(
-    puzzle.of(round_truck(), List.filled(8, pallet(weight_kg: each(300, 2_000))))
-  )
 }

@@ -1,7 +1,9 @@
 // Asks the search about one load after another, and never lets it give up twice on one puzzle.
+import ./misses { NotFound }
 import ./pallets { Pallet }
 import ./puzzle { Puzzle }
-import ./search { Effort, NotFound, Refusal }
+import ./schedule { Effort }
+import ./search { Refusal }
 import ./truck { Truck }
 
 pub type Trials {
@@ -21,7 +23,7 @@ pub fn Trials.refusal(edit self, load: [Pallet]) -> Refusal? {
 
   given = puzzle.of(@truck, load) catch reason { return :impossible(reason) }
   if @misses.get(given) is some(reason) { return :not_found(reason) }
-  if search.is_soon_found(given) { return none }
+  if schedule.is_soon_found(given) { return none }
 
   reason = try search.miss(given, @effort)
   @misses[given] = reason

@@ -96,12 +96,12 @@ pub fn choose(truck: Truck, listed: [Pallet], effort: Effort = 1) -> Choice {
   // words of its refusal, once it's known that they'll be printed.
   var whole_list: Refusal? = none
   if not tiles.overflow(truck.floor, listed) {
-    match search.outcome(truck, listed, effort) {
-      :found(plan) => {
-        proof whole_orders_do_no_harm(listed, plan.load.map(placed => placed.pallet), [])
-        return Choice { plan, waiting: [] }
-      }
-      :refused(reason) => whole_list = reason
+    {
+      plan = search.find_plan(truck, listed, effort)
+      proof whole_orders_do_no_harm(listed, plan.load.map(placed => placed.pallet), [])
+      return Choice { plan, waiting: [] }
+    } catch reason {
+      whole_list = reason
     }
   }
 
@@ -113,15 +113,14 @@ pub fn choose(truck: Truck, listed: [Pallet], effort: Effort = 1) -> Choice {
   }
 
   // An order is only taken if it gets a plan, so a load that's refused has just the must orders.
-  match search.outcome(truck, load, effort) {
-    :found(plan) => {
-      waiting = with_reasons(edit trials, listed, line)
-      proof line_is_what_waits(listed, waiting)
-      proof whole_orders_do_no_harm(listed, plan.load.map(placed => placed.pallet), waiting)
-      Choice { plan, waiting }
-    }
-    :refused(reason) => fail NoLoad { reason, has_must_orders: true }
+  plan = search.find_plan(truck, load, effort) catch reason {
+    fail NoLoad { reason, has_must_orders: true }
   }
+
+  waiting = with_reasons(edit trials, listed, line)
+  proof line_is_what_waits(listed, waiting)
+  proof whole_orders_do_no_harm(listed, plan.load.map(placed => placed.pallet), waiting)
+  Choice { plan, waiting }
 }
 
 pub fn line_of(waiting: [Waiting]) -> List<Order> { waiting.map(entry => entry.order) }
@@ -175,9 +174,9 @@ fn first_to_go(edit trials: Trials, listed: [Pallet], line: [Order]) -> Order? {
 
   for order in line {
     load = load_with(listed, line, order)
-    if not tiles.overflow(trials.truck.floor, load) and trials.refusal(load) is none {
-      return order
-    }
+    if tiles.overflow(trials.truck.floor, load) { continue }
+    trials.check(load) catch _ { continue }
+    return order
   }
 
   none
@@ -207,7 +206,8 @@ fn why_refused(edit trials: Trials, load: [Pallet]) -> Refusal {
   claim trials.truck == (old trials).truck and trials.effort == (old trials).effort
   claim refusal(trials.truck, load, trials.effort) == result
 
-  trials.refusal(load) else panic("a load that was passed over gets no plan")
+  trials.check(load) catch reason { return reason }
+  panic("a load that was passed over gets no plan")
 }
 
 // Returns the pallets that would go if one order left the line.

@@ -1,19 +1,11 @@
 import random
-import ./misses
 import ./pallets { Priority }
 import ./report
 import ./samples { round_truck }
-import ./windows
 
 // Returns what a list gets without --fill, which is its page or its refusal.
 fn plain_answer(truck: Truck, listed: [Pallet]) -> Text {
-  found = search.find_plan(truck, listed) catch e {
-    return match e {
-      windows.Impossible(reason) => report.of_impossible(reason)
-      misses.NotFound(reason) => report.of_not_found(reason)
-    }
-  }
-
+  found = search.find_plan(truck, listed) catch reason { return report.of_refusal(reason) }
   report.of_plan(found)
 }
 

@@ -10,7 +10,6 @@ import ./schedule { Effort }
 import ./search { Refusal }
 import ./sheets { Sheet }
 import ./truck { Truck }
-import ./windows { Impossible }
 
 // Positions pallets in a trailer so that every axle is within its limits on every leg.
 data Options {
@@ -64,12 +63,10 @@ fn print_page(page: Str) {
 }
 
 fn load_everything(vehicle: Truck, listed: [Pallet], effort: Effort) {
-  claim (fails Failure { exit: :impossible, .. }) == (search.find_plan failed Impossible(_))
+  claim (fails Failure { exit: :impossible, .. }) == (search.find_plan failed :impossible(_))
 
-  match search.outcome(vehicle, listed, effort) {
-    :found(plan) => print_page(report.of_plan(plan))
-    :refused(reason) => fail refused(reason)
-  }
+  plan = search.find_plan(vehicle, listed, effort) catch reason { fail refused(reason) }
+  print_page(report.of_plan(plan))
 }
 
 fn load_what_fits(vehicle: Truck, sheet: Sheet, options: Options) {

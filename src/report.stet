@@ -210,7 +210,7 @@ pub fn of_refusal(refusal: Refusal) -> Text {
   }
 }
 
-pub fn of_impossible(reason: Impossible) -> Text {
+fn of_impossible(reason: Impossible) -> Text {
   "no plan is possible: " + match reason {
     :too_big(id) => "pallet {id} doesn't fit on the floor"
     :too_much_floor => "the pallets cover more area than the floor has"
@@ -225,7 +225,7 @@ pub fn of_impossible(reason: Impossible) -> Text {
   }
 }
 
-pub fn of_not_found(reason: NotFound) -> Text {
+fn of_not_found(reason: NotFound) -> Text {
   flaw = match reason {
     :too_long(overhang_mm) => "was {overhang_mm.with_commas()} mm too long for the floor"
     :axle(after_stop, group, excess_kg) => {

@@ -7,7 +7,7 @@ test "a load that's soon found gets a plan" {
   load = planted.plant(each(:rows, :lanes), each(0..4), spare_kg: 5)
   listed = load.listed + load.listed.first_items(each(0, 1))
   given = puzzle.of(load.truck, listed) catch _ { return }
-  expect not is_soon_found(given) or search.outcome(load.truck, listed, 1) is :found(_)
+  if is_soon_found(given) { expect search.find_plan(load.truck, listed) succeeds }
 }
 
 // The first is legal as it starts, and the second only once it's set back from the nose.

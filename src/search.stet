@@ -2,7 +2,7 @@
 import ./misses { NotFound }
 import ./pallets { Pallet }
 import ./plan { Plan }
-import ./puzzle { Puzzle }
+import ./puzzle
 import ./rows { Slot }
 import ./schedule { Effort }
 import ./stowage { Placed }
@@ -10,9 +10,8 @@ import ./truck { Truck }
 import ./windows { Impossible }
 
 pub type Refusal = impossible(Impossible) | not_found(NotFound)
-pub type Outcome = found(Plan) | refused(Refusal)
 
-// Fails with Impossible or NotFound.
+// Fails with a Refusal. One load always gets one answer.
 pub fn find_plan(truck: Truck, listed: [Pallet], effort: Effort = 1) -> Plan {
   require listed.size > 0
   claim if succeeds {
@@ -24,50 +23,23 @@ pub fn find_plan(truck: Truck, listed: [Pallet], effort: Effort = 1) -> Plan {
     plan.keeps_every_rule(truck, listed, result.hole_mm, result.load)
   }
 
-  claim if fails Impossible(reason) {
+  claim if fails :impossible(reason) {
     windows.is_true_of(reason, truck, listed) and plan.has_no_plan(truck, listed)
   }
 
   // The search gets all of the effort, and `solve` says what that buys.
-  claim if succeeds or fails NotFound(_) { schedule.solve(effort: effort) called }
+  claim if succeeds or fails :not_found(_) { schedule.solve(effort: effort) called }
 
-  best = schedule.solve(puzzle.of(truck, listed), effort)
+  given = puzzle.of(truck, listed) catch reason { fail Refusal.impossible(reason) }
+  best = schedule.solve(given, effort) catch reason { fail Refusal.not_found(reason) }
   sources = puzzle.sources(listed)
   slots = best.slots.map(slot => Slot { ..slot, pallet: sources[slot.pallet] })
   Plan.of(truck, listed, best.score.hole_mm, rows.place(truck.floor, listed, slots))
     else panic("a sequence that scores as legal breaks a rule")
 }
 
-// Returns how the search falls short on a puzzle, or none if it finds a plan.
-pub fn miss(given: Puzzle, effort: Effort) -> NotFound? {
-  claim if schedule.is_soon_found(given) { result is none }
-
-  _ = schedule.solve(given, effort) catch reason { return reason }
-  none
-}
-
-// Returns what `find_plan` says, for a caller that carries on after a refusal.
-pub fn outcome(truck: Truck, listed: [Pallet], effort: Effort) -> Outcome {
-  require listed.size > 0
-  claim match result {
-    :found(found) =>
-      found.truck == truck and plan.keeps_every_rule(truck, listed, found.hole_mm, found.load)
-    :refused(:impossible(reason)) =>
-      windows.is_true_of(reason, truck, listed) and plan.has_no_plan(truck, listed)
-    :refused(:not_found(_)) => true
-  }
-
-  found = find_plan(truck, listed, effort) catch e {
-    return :refused(match e {
-      Impossible(reason) => :impossible(reason)
-      NotFound(reason) => :not_found(reason)
-    })
-  }
-
-  :found(found)
-}
-
-// What the whole search says of a load, with no shortcut. Only claims use it.
+// This is only for claims, which judge the shortcuts of `--fill` by it. It's what `find_plan` fails
+// with, or none if that finds a plan.
 pub fn refusal(truck: Truck, load: [Pallet], effort: Effort) -> Refusal? {
   claim if result is none {
     any hole_mm: Int {
@@ -79,5 +51,6 @@ pub fn refusal(truck: Truck, load: [Pallet], effort: Effort) -> Refusal? {
     windows.is_true_of(reason, truck, load) and plan.has_no_plan(truck, load)
   }
 
-  if outcome(truck, load, effort) is :refused(reason) { reason } else { none }
+  _ = find_plan(truck, load, effort) catch reason { return reason }
+  none
 }

@@ -45,7 +45,7 @@ test "pallets are turned to fit, unless they mustn't be" {
   expect find_plan(
     round_truck(),
     List.filled(24, Pallet { ..light, can_turn: false }),
-  ) fails :too_long(400)
+  ) fails :not_found(:too_long(400))
 }
 
 test "where two turned pallets won't fit abreast, one lane is turned" {
@@ -71,7 +71,7 @@ test "the last stop's freight is set back if it would overload an axle once it's
 test "a search that gives up says which axle was over, and when" {
   heavy = Pallet { ..pallet(stop: 2, weight_kg: 12_000), width_mm: 2_500, can_turn: false }
   long = Pallet { ..heavy, stop: 1, weight_kg: 1, length_mm: 12_800 }
-  expect find_plan(round_truck(), [heavy, long]) fails :axle(0, :steer | :drive, _)
+  expect find_plan(round_truck(), [heavy, long]) fails :not_found(:axle(0, :steer | :drive, _))
 }
 
 test "where it's free to choose, rows go to both walls and a gap is a round number" {

@@ -11,21 +11,25 @@ pub type Trials {
   pub readonly effort: Effort,
   misses: Map<Puzzle, NotFound> = Map(),
 }
-  claim every given, reason in @misses { search.miss(given, @effort) == reason }
+  claim every given, reason in @misses {
+    schedule.solve(given, @effort) fails missed and missed == reason
+  }
 
 pub fn Trials.new(truck: Truck, effort: Effort) -> Trials { Trials { truck, effort } }
 
-// Returns why the search refuses a load, or none if it finds a plan.
-pub fn Trials.refusal(edit self, load: [Pallet]) -> Refusal? {
+// Fails just as `search.find_plan` would, but makes no plan.
+pub fn Trials.check(edit self, load: [Pallet]) {
   require load.size > 0
   claim @truck == old @truck and @effort == old @effort
-  claim result == search.refusal(@truck, load, @effort)
+  claim if succeeds { search.refusal(@truck, load, @effort) is none }
+  claim if fails reason { search.refusal(@truck, load, @effort) == reason }
 
-  given = puzzle.of(@truck, load) catch reason { return :impossible(reason) }
-  if @misses.get(given) is some(reason) { return :not_found(reason) }
-  if schedule.is_soon_found(given) { return none }
+  given = puzzle.of(@truck, load) catch reason { fail Refusal.impossible(reason) }
+  if @misses.get(given) is some(reason) { fail Refusal.not_found(reason) }
+  if schedule.is_soon_found(given) { return }
 
-  reason = try search.miss(given, @effort)
-  @misses[given] = reason
-  :not_found(reason)
+  _ = schedule.solve(given, @effort) catch reason {
+    @misses[given] = reason
+    fail Refusal.not_found(reason)
+  }
 }

@@ -4,8 +4,7 @@ import ./pallets { Pallet }
 import ./plan { Plan }
 import ./schedule { Effort }
 import ./search { Refusal, refusal }
-import ./tiles
-import ./trials { Trials }
+import ./trials { Trials, is_refused }
 import ./truck { Truck }
 
 part proofs/fill
@@ -92,24 +91,16 @@ pub fn choose(truck: Truck, listed: [Pallet], effort: Effort = 1) -> Choice {
     }
   }
 
-  // A search that gives up is slow. So a load that overflows the floor is only searched for the
-  // words of its refusal, once it's known that they'll be printed.
-  var whole_list: Refusal? = none
-  if not tiles.overflow(truck.floor, listed) {
-    {
-      plan = search.find_plan(truck, listed, effort)
-      proof whole_orders_do_no_harm(listed, plan.load.map(placed => placed.pallet), [])
-      return Choice { plan, waiting: [] }
-    } catch reason {
-      whole_list = reason
-    }
+  var trials = Trials.new()
+  if trials.plan_for(truck, listed, effort) is some(plan) {
+    proof whole_orders_do_no_harm(listed, plan.load.map(placed => placed.pallet), [])
+    return Choice { plan, waiting: [] }
   }
 
-  var trials = Trials.new(truck, effort)
-  line = take_orders(edit trials, listed)
+  line = take_orders(truck, listed, effort, edit trials)
   load = orders.without(listed, line)
   if load.is_empty() {
-    fail NoLoad { reason: whole_list else why_refused(edit trials, listed), has_must_orders: false }
+    fail NoLoad { reason: trials.why_refused(truck, listed, effort), has_must_orders: false }
   }
 
   // An order is only taken if it gets a plan, so a load that's refused has just the must orders.
@@ -117,7 +108,7 @@ pub fn choose(truck: Truck, listed: [Pallet], effort: Effort = 1) -> Choice {
     fail NoLoad { reason, has_must_orders: true }
   }
 
-  waiting = with_reasons(edit trials, listed, line)
+  waiting = with_reasons(truck, listed, line, effort, edit trials)
   proof line_is_what_waits(listed, waiting)
   proof whole_orders_do_no_harm(listed, plan.load.map(placed => placed.pallet), waiting)
   Choice { plan, waiting }
@@ -125,22 +116,32 @@ pub fn choose(truck: Truck, listed: [Pallet], effort: Effort = 1) -> Choice {
 
 pub fn line_of(waiting: [Waiting]) -> List<Order> { waiting.map(entry => entry.order) }
 
-// Every order that isn't in line has been taken. Each time, it starts again from the head of the
-// line, since the last one that was taken may be the counterweight that another needs.
-fn take_orders(edit trials: Trials, listed: [Pallet]) -> List<Order> {
-  spec truck = (old trials).truck
-  spec effort = (old trials).effort
-  claim trials.truck == truck and trials.effort == effort
+// Whether an order in line gets no plan together with all that has been taken.
+spec fn is_passed_over(
+  truck: Truck,
+  listed: [Pallet],
+  line: [Order],
+  order: Order,
+  effort: Effort,
+) -> Bool {
+  if load_with(listed, line, order) returns load { is_refused(truck, load, effort) }
+}
+
+// Takes orders out of the line until none can go, and returns those that are still in it. Each
+// time, it starts again from the head, since the last one taken may be the counterweight that
+// another needs.
+fn take_orders(truck: Truck, listed: [Pallet], effort: Effort, edit trials: Trials) -> List<Order> {
   claim every j in 0..result.size {
     every i in 0..j { result[i] != result[j] }
   }
 
   claim every order in result { not orders.must_go(listed, order) }
+  claim every order in result { is_passed_over(truck, listed, result, order, effort) }
   claim result == orders.line_up(listed)
     or refusal(truck, orders.without(listed, result), effort) is none
 
   var line = orders.line_up(listed)
-  while first_to_go(edit trials, listed, line) is some(taken) {
+  while first_to_go(truck, listed, line, effort, edit trials) is some(taken) {
     invariant every j in 0..line.size {
       every i in 0..j { line[i] != line[j] }
     }
@@ -156,35 +157,40 @@ fn take_orders(edit trials: Trials, listed: [Pallet]) -> List<Order> {
 }
 
 // Finds the first order in line that gets a plan together with all that has been taken.
-fn first_to_go(edit trials: Trials, listed: [Pallet], line: [Order]) -> Order? {
-  spec truck = (old trials).truck
-  spec effort = (old trials).effort
-  claim trials.truck == truck and trials.effort == effort
+fn first_to_go(
+  truck: Truck,
+  listed: [Pallet],
+  line: [Order],
+  effort: Effort,
+  edit trials: Trials,
+) -> Order? {
   claim if result is some(order) {
     any at in 0..line.size {
       line[at] == order
         and refusal(truck, load_with(listed, line, order), effort) is none
-        and every ahead in 0..at {
-          if load_with(listed, line, line[ahead]) returns load {
-            if refusal(truck, load, effort) returns answer { answer is not none }
-          }
-        }
+        and every ahead in 0..at { is_passed_over(truck, listed, line, line[ahead], effort) }
     }
   }
 
+  claim if result is none {
+    every order in line { is_passed_over(truck, listed, line, order, effort) }
+  }
+
   for order in line {
-    load = load_with(listed, line, order)
-    if tiles.overflow(trials.truck.floor, load) { continue }
-    trials.check(load) catch _ { continue }
-    return order
+    if trials.gets_plan(truck, load_with(listed, line, order), effort) { return order }
   }
 
   none
 }
 
-fn with_reasons(edit trials: Trials, listed: [Pallet], line: [Order]) -> List<Waiting> {
-  spec truck = (old trials).truck
-  spec effort = (old trials).effort
+fn with_reasons(
+  truck: Truck,
+  listed: [Pallet],
+  line: [Order],
+  effort: Effort,
+  edit trials: Trials,
+) -> List<Waiting> {
+  proved require every order in line { is_passed_over(truck, listed, line, order, effort) }
   claim line_of(result) == line and every entry in result {
     entry.pallets == orders.pallets_of(listed, entry.order)
       and refusal(truck, load_with(listed, line, entry.order), effort) == entry.reason
@@ -194,20 +200,11 @@ fn with_reasons(edit trials: Trials, listed: [Pallet], line: [Order]) -> List<Wa
   for at, order in line {
     invariant waiting.size == at
 
-    reason = why_refused(edit trials, load_with(listed, line, order))
+    reason = trials.why_refused(truck, load_with(listed, line, order), effort)
     waiting.push(Waiting { order, pallets: orders.pallets_of(listed, order), reason })
   }
 
   waiting
-}
-
-// The load has to have been refused already, or to overflow the floor.
-fn why_refused(edit trials: Trials, load: [Pallet]) -> Refusal {
-  claim trials.truck == (old trials).truck and trials.effort == (old trials).effort
-  claim refusal(trials.truck, load, trials.effort) == result
-
-  trials.check(load) catch reason { return reason }
-  panic("a load that was passed over gets no plan")
 }
 
 // Returns the pallets that would go if one order left the line.

@@ -1,130 +1,6 @@
 // Braces the lines of narrow gaps along which a pallet could go too far, by pushing others.
 part of braces
 
-// One of the four ways that freight could be thrown. Onward is toward the door or the right wall.
-data Way { direction: Direction, is_onward: Bool }
-
-const ways = [
-  Way { direction: :lengthwise, is_onward: false },
-  Way { direction: :lengthwise, is_onward: true },
-  Way { direction: :sideways, is_onward: false },
-  Way { direction: :sideways, is_onward: true },
-]
-
-// The pallet that closes a gap when it's thrown this way, and the one that it then pushes.
-fn Way.pusher(self, gap: Gap) -> Size? {
-  if @is_onward { gap.before } else { gap.after }
-}
-
-fn Way.pushed(self, gap: Gap) -> Size? {
-  if @is_onward { gap.after } else { gap.before }
-}
-
-// The spec functions from here to `are_called_for` give the rule in terms of the pallets.
-spec data Throw { floor: Floor, load: List<Placed>, after_stop: Int, way: Way }
-
-// Whether a gap runs from a pallet to a wall or to a pallet that would hold it, and is as broad as
-// they have in common.
-spec fn is_gap(throw: Throw, gap: Gap) -> Bool {
-  load = throw.load
-  side: Direction = if gap.direction is :lengthwise { :sideways } else { :lengthwise }
-  some(a) = throw.way.pusher(gap) else return false
-  b = throw.way.pushed(gap) else a
-  gap.direction == throw.way.direction
-    and gap.span.start <= gap.span.end
-    and is_between_its_ends(throw.floor, load, throw.after_stop, gap)
-    and gap.face.start == max(start_of(load[a], side), start_of(load[b], side))
-    and gap.face.end == min(end_of(load[a], side), end_of(load[b], side))
-}
-
-// How much a gap can close.
-spec fn play(gap: Gap, braced: [Gap]) -> Int {
-  if braced.has(gap) { 0 } else { gap.span.end - gap.span.start }
-}
-
-// Whether each pallet could move by its own amount, with no gap closing by more than its play.
-spec fn can_move(throw: Throw, braced: [Gap], moves: [Int]) -> Bool {
-  every gap: Gap {
-    if is_gap(throw, gap) {
-      moved(moves, throw.way.pusher(gap)) - moved(moves, throw.way.pushed(gap)) <= play(gap, braced)
-    }
-  }
-}
-
-spec fn moved(moves: [Int], end: Size?) -> Int {
-  if end is some(at) { moves.get(at) else 0 } else { 0 }
-}
-
-// Whether no pallet goes too far, however they all move.
-spec fn is_secure(truck: Truck, load: [Placed], after_stop: Int, way: Way, braced: [Gap]) -> Bool {
-  opaque
-  every moves: List<Int> {
-    if can_move(Throw { floor: truck.floor, load, after_stop, way }, braced, moves) {
-      every at in 0..load.size {
-        if is_aboard(load, after_stop, at) { moved(moves, at) <= truck.max_gap_mm }
-      }
-    }
-  }
-}
-
-// Whether gaps lead from a pallet to the wall, each from the pallet that the one before pushes.
-spec fn is_line(throw: Throw, from: Size?, line: [Gap]) -> Bool {
-  gap = line.first() else return from is none
-  is_gap(throw, gap)
-    and throw.way.pusher(gap) == from
-    and is_line(throw, throw.way.pushed(gap), line[1..])
-}
-
-// How far a line's first pallet goes before the line is tight.
-spec fn slack(line: [Gap], braced: [Gap]) -> Int { line.sum(gap => play(gap, braced)) }
-
-// Whether a line stops its first pallet as soon as any does, and still lets it go too far.
-spec fn is_too_slack(throw: Throw, max_gap_mm: Int, braced: [Gap], line: [Gap]) -> Bool {
-  first = line.first() else return false
-  from = throw.way.pusher(first)
-  is_line(throw, from, line) and slack(line, braced) > max_gap_mm and every other: [Gap] {
-    if is_line(throw, from, other) { slack(other, braced) >= slack(line, braced) }
-  }
-}
-
-// Whether one gap has more play than another, or as much and is no further from the near wall.
-spec fn outranks(gap: Gap, other: Gap, braced: [Gap]) -> Bool {
-  play(gap, braced) > play(other, braced)
-    or (play(gap, braced) == play(other, braced) and gap.span.start <= other.span.start)
-}
-
-spec data Line { way: Way, gaps: List<Gap> }
-
-spec fn is_called_for(
-  truck: Truck,
-  load: [Placed],
-  after_stop: Int,
-  braced: [Gap],
-  gap: Gap,
-) -> Bool {
-  opaque
-  any line: Line {
-    throw = Throw { floor: truck.floor, load, after_stop, way: line.way }
-    is_too_slack(throw, truck.max_gap_mm, braced, line.gaps)
-      and line.gaps.has(gap)
-      and every other in line.gaps { outranks(gap, other, braced) }
-  }
-}
-
-// Whether each brace from `first` on is in the widest open gap of a line that the braces before it
-// leave too slack.
-spec fn are_called_for(
-  truck: Truck,
-  load: [Placed],
-  after_stop: Int,
-  braced: [Gap],
-  first: Int,
-) -> Bool {
-  every at, gap in braced {
-    if at >= first { is_called_for(truck, load, after_stop, braced[..at], gap) }
-  }
-}
-
 // How far a block can go, and how the line that stops it begins.
 data Travel {
   mm: Int,
@@ -238,14 +114,6 @@ fn next_travel(
   }
 
   least
-}
-
-fn gap_to(way: Way, one: Block, other: Block) -> Gap {
-  if way.is_onward {
-    between(one, other, way.direction)
-  } else {
-    between(other, one, way.direction)
-  }
 }
 
 fn open_mm(gap: Gap, braced: [Gap]) -> Int {

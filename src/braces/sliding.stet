@@ -1,0 +1,102 @@
+// Finds the gaps that are so wide that a pallet could slide too far into them.
+part of braces
+
+// Returns the gaps that are too wide on one leg: first the lengthwise ones, and then the sideways.
+fn on_leg(truck: Truck, load: [Placed], after_stop: Int) -> List<Gap> {
+  claim if stowage.is_well_stowed(truck.floor, load) { have_room(load, after_stop, result) }
+  claim every slide: Slide { is_braced(truck, load, after_stop, result, slide) }
+  claim every gap in result { is_needed(truck, load, after_stop, gap) }
+
+  var gaps = List<Gap>()
+  for direction in Direction.all { add_gaps(truck, load, after_stop, direction, edit gaps) }
+  gaps
+}
+
+fn add_gaps(
+  truck: Truck,
+  load: [Placed],
+  after_stop: Int,
+  direction: Direction,
+  edit gaps: List<Gap>,
+) {
+  claim every gap in old gaps { gaps.has(gap) }
+  claim every gap in gaps {
+    (old gaps).has(gap) or is_needed(truck, load, after_stop, gap)
+  }
+
+  claim if stowage.is_well_stowed(truck.floor, load) {
+    every gap in gaps { (old gaps).has(gap) or has_room(load, after_stop, gap) }
+  }
+
+  claim every slide: Slide {
+    if slide.direction == direction { is_braced(truck, load, after_stop, gaps, slide) }
+  }
+
+  blocks = blocks_aboard(load, after_stop, direction)
+  for done, one in blocks {
+    invariant every i in 0..done {
+      is_braced(truck, load, after_stop, gaps, Slide {
+        at: blocks[i].at,
+        direction,
+        is_onward: false,
+      })
+        and is_braced(truck, load, after_stop, gaps, Slide {
+          at: blocks[i].at,
+          direction,
+          is_onward: true,
+        })
+    }
+
+    [before, after] = gaps_around(truck.floor, one, blocks, direction)
+    proof room_before_stops(truck, load, after_stop, direction, blocks, one, before)
+    proof room_after_stops(truck, load, after_stop, direction, blocks, one, after)
+    proof nearest_have_room(truck.floor, load, after_stop, direction, blocks, one, before, after)
+    if before.span.size() > truck.max_gap_mm { gaps.push_unique(before) }
+    if after.span.size() > truck.max_gap_mm { gaps.push_unique(after) }
+  }
+}
+
+// Returns the space on each side of a block, up to the nearest thing that would stop it.
+fn gaps_around(floor: Floor, one: Block, blocks: [Block], direction: Direction) -> [Gap; 2] {
+  proved require every other in blocks { other.face.start < other.face.end }
+  proved require one.face.start < one.face.end
+  claim is_room_before(one, blocks, direction, result[0])
+  claim is_room_after(one, blocks, direction, far_wall_of(floor, direction), result[1])
+
+  // Only these could hold it, or stand between it and one that does.
+  lane = blocks.filter(other => other.face.shared_with(one.face).size() > 0)
+
+  span = one.span
+  var before = gap_to_wall(floor, Way { direction, is_onward: false }, one)
+  var after = gap_to_wall(floor, Way { direction, is_onward: true }, one)
+  for done, other in lane {
+    invariant is_gap_before(one, blocks, direction, before)
+    invariant is_gap_after(one, blocks, direction, far_wall_of(floor, direction), after)
+
+    // None of the blocks so far is nearer on either side, and would hold it.
+    invariant every i in 0..done {
+      not (before.span.start < lane[i].span.end <= span.start
+        and blocks_hold(blocks, lane[i], one, direction))
+    }
+
+    invariant every i in 0..done {
+      not (span.end <= lane[i].span.start < after.span.end
+        and blocks_hold(blocks, one, lane[i], direction))
+    }
+
+    if not can_hold(one, other) { continue }
+    proof lane_is_enough(one, blocks, lane, between(other, one, direction))
+    proof lane_is_enough(one, blocks, lane, between(one, other, direction))
+    if before.span.start < other.span.end <= span.start {
+      gap = between(other, one, direction)
+      if not is_blocked(gap, lane) { before = gap }
+    }
+
+    if span.end <= other.span.start < after.span.end {
+      gap = between(one, other, direction)
+      if not is_blocked(gap, lane) { after = gap }
+    }
+  }
+
+  [before, after]
+}

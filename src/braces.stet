@@ -7,7 +7,7 @@ import ./stowage { Placed }
 import ./truck { Floor, Truck }
 
 part braces/rule, braces/blocks, braces/sliding, braces/pushing
-part proofs/braces, proofs/pushing, proofs/room
+part proofs/braces, proofs/pushing, proofs/clear_width
 
 pub type Direction = lengthwise | sideways
 
@@ -79,14 +79,18 @@ pub fn on_trip(plan: Plan) -> List<Opening> {
 
   // The crew is never told to fit a brace where pallets stand across its whole width.
   claim every opening in result {
-    have_room(plan.load, opening.after_stop, opening.wide + opening.narrow + opening.put_back)
+    have_clear_width(
+      plan.load,
+      opening.after_stop,
+      opening.wide + opening.narrow + opening.put_back,
+    )
   }
 
   var openings = List<Opening>(), braced = List<Gap>()
   for done, leg in plan.legs.first_items(plan.legs.size - 1) {
     invariant openings.size == done and braced == in_place(plan.load, openings)
 
-    proof room_stays(plan.load, legs[max(done - 1, 0)].after_stop, leg.after_stop, braced)
+    proof width_stays_clear(plan.load, legs[max(done - 1, 0)].after_stop, leg.after_stop, braced)
     openings.push(start_leg(plan.truck, plan.load, leg.after_stop, edit braced))
   }
 
@@ -102,9 +106,10 @@ pub fn at_departure(plan: Plan) -> List<Gap> {
 // Brings `braced` from the braces of the leg before to those of this one, and returns what to fit.
 fn start_leg(truck: Truck, load: [Placed], after_stop: Int, edit braced: List<Gap>) -> Opening {
   proved require stowage.is_well_stowed(truck.floor, load)
-  proved require have_room(load, after_stop, braced)
+  proved require have_clear_width(load, after_stop, braced)
   claim result.after_stop == after_stop and is_right(truck, load, old braced, result)
-  claim have_room(load, after_stop, braced) and have_room(load, after_stop, result.put_back)
+  claim have_clear_width(load, after_stop, braced)
+    and have_clear_width(load, after_stop, result.put_back)
   claim braced == still_in(load, old braced, result) + result.wide + result.narrow
 
   braced.retain(gap => keeps_its_ends(load, after_stop, gap))

@@ -250,7 +250,7 @@ fn possible_braces(
 
   // A wall always holds. Two pallets don't if others leave none of their shared width clear.
   braces.filter(brace => {
-    brace.before is none or brace.after is none or brace.has_room(rows, after_stop)
+    brace.before is none or brace.after is none or brace.has_clear_width(rows, after_stop)
   })
 }
 
@@ -326,15 +326,16 @@ fn Sliding.next_choices(self, fitted: [Brace], max_gap_mm: Int) -> List<Brace> {
   choices
 }
 
-// Each pallet with too much room has a brace to one of the nearest things, and no other is listed.
+// Each pallet that could slide too far has a brace to one of the nearest things, and no other is
+// listed.
 fn expect_wide_gaps(listed: [Brace], ways: [Sliding], fitted: [Brace], max_gap_mm: Int) {
   var needed = List<Brace>()
   for way in ways {
     for possible in way.possible {
-      room = possible.map(brace => brace.mm).min() else continue
-      if room <= max_gap_mm { continue }
+      free_mm = possible.map(brace => brace.mm).min() else continue
+      if free_mm <= max_gap_mm { continue }
 
-      shortest = possible.filter(brace => brace.mm == room)
+      shortest = possible.filter(brace => brace.mm == free_mm)
       expect shortest.any(brace => fitted.has(brace))
       needed += shortest
     }
@@ -360,7 +361,7 @@ fn Brace.extent(self, rows: [Row], is_lengthwise: Bool) -> (Int, Int) {
 
 // Whether a brace could be fitted, if it were only a millimeter wide. If so, one fits at the near
 // edge of its place, or just past a pallet.
-fn Brace.has_room(self, rows: [Row], after_stop: Int) -> Bool {
+fn Brace.has_clear_width(self, rows: [Row], after_stop: Int) -> Bool {
   (start, end) = @extent(rows, @is_lengthwise)
   (near, far) = @extent(rows, not @is_lengthwise)
   taken = rows
@@ -401,7 +402,7 @@ fn expect_braces(text: Str, truck: Truck, rows: [Row], legs: [Int]) {
     expect taken_out.all(brace => listing.put_back.has(brace))
 
     for brace in listing.wide + listing.narrow + listing.put_back {
-      expect brace.has_room(rows, after_stop)
+      expect brace.has_clear_width(rows, after_stop)
     }
 
     fitted += listing.put_back + listing.wide

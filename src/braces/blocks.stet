@@ -25,12 +25,12 @@ fn blocks_aboard(load: [Placed], after_stop: Int, direction: Direction) -> List<
   blocks
 }
 
-// A pallet would twist past a corner, so two only hold each other if they meet along at least a
-// fifth of the shorter one's side.
-fn can_hold(a: Block, b: Block) -> Bool {
-  claim result == blocks_meet(a, b)
+// Whether two blocks have at least a fifth of the shorter face in common. With less, one would
+// twist past the other's corner. Two that meet hold each other, unless their gap `is_blocked`.
+fn Block.meets(self, other: Block) -> Bool {
+  claim result == blocks_meet(self, other)
 
-  5 * a.face.shared_with(b.face).size() >= min(a.face.size(), b.face.size())
+  5 * @face.shared_with(other.face).size() >= min(@face.size(), other.face.size())
 }
 
 // Whether the blocks that stand in a gap leave none of its width clear for a brace.

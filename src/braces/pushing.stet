@@ -10,8 +10,9 @@ data Travel {
 
 // Adds braces until no pallet can go too far in any of the four ways.
 fn brace_narrow_gaps(truck: Truck, load: [Placed], after_stop: Int, edit braced: List<Gap>) {
-  proved require stowage.is_well_stowed(truck.floor, load), have_room(load, after_stop, braced)
-  claim braced.starts_with(old braced) and have_room(load, after_stop, braced)
+  proved require stowage.is_well_stowed(truck.floor, load),
+    have_clear_width(load, after_stop, braced)
+  claim braced.starts_with(old braced) and have_clear_width(load, after_stop, braced)
   claim are_called_for(truck, load, after_stop, braced, (old braced).size)
   claim every way: Way { is_secure(truck, load, after_stop, way, braced) }
 
@@ -26,8 +27,9 @@ fn brace_narrow_gaps(truck: Truck, load: [Placed], after_stop: Int, edit braced:
 
 // Works back from the wall, so a block's travel is known before those of any that could push it.
 fn brace_one_way(truck: Truck, load: [Placed], after_stop: Int, way: Way, edit braced: List<Gap>) {
-  proved require stowage.is_well_stowed(truck.floor, load), have_room(load, after_stop, braced)
-  claim braced.starts_with(old braced) and have_room(load, after_stop, braced)
+  proved require stowage.is_well_stowed(truck.floor, load),
+    have_clear_width(load, after_stop, braced)
+  claim braced.starts_with(old braced) and have_clear_width(load, after_stop, braced)
   claim are_called_for(truck, load, after_stop, braced, (old braced).size)
   claim is_secure(truck, load, after_stop, way, braced)
 
@@ -57,10 +59,10 @@ fn brace_one_way(truck: Truck, load: [Placed], after_stop: Int, way: Way, edit b
       travels[at].gap,
     )
     proof earlier_travels_stand(throw, blocks, travels, braced, at)
-    proof travel_has_room(throw, blocks, travels, braced, at)
+    proof travel_has_clear_width(throw, blocks, travels, braced, at)
     braced.push(travels[at].gap)
 
-    // That block has less room now, and so may any after it.
+    // That block can't go as far now, and nor may some that come after it.
     travels.truncate(at)
   }
 
@@ -106,7 +108,7 @@ fn next_travel(
     }
 
     other = blocks[at]
-    if not can_hold(one, other) { continue }
+    if not one.meets(other) { continue }
     gap = gap_to(way, one, other)
     mm = open_mm(gap, own_braces) + travel.mm
     is_sooner = mm < least.mm or (mm == least.mm and least.pushed is none)

@@ -11,13 +11,17 @@ spec fn end_of(p: Placed, direction: Direction) -> Int {
   if direction is :lengthwise { p.front + stowage.along(p) } else { p.left + stowage.across(p) }
 }
 
+spec fn other_direction(direction: Direction) -> Direction {
+  if direction is :lengthwise { :sideways } else { :lengthwise }
+}
+
 spec fn far_wall_of(floor: Floor, direction: Direction) -> Int {
   if direction is :lengthwise { floor.length_mm } else { floor.width_mm }
 }
 
 // Whether two pallets would meet along a fifth of either one's side.
 spec fn would_meet(a: Placed, b: Placed, direction: Direction) -> Bool {
-  side: Direction = if direction is :lengthwise { :sideways } else { :lengthwise }
+  side = other_direction(direction)
   shared = min(end_of(a, side), end_of(b, side)) - max(start_of(a, side), start_of(b, side))
   5 * shared >= end_of(a, side) - start_of(a, side)
     or 5 * shared >= end_of(b, side) - start_of(b, side)
@@ -36,7 +40,7 @@ spec fn is_clear(
   to: Int,
   mm: Int,
 ) -> Bool {
-  side: Direction = if direction is :lengthwise { :sideways } else { :lengthwise }
+  side = other_direction(direction)
   every i in 0..load.size {
     if is_aboard(load, after_stop, i) and start_of(load[i], side) <= mm < end_of(load[i], side) {
       end_of(load[i], direction) <= from or to <= start_of(load[i], direction)
@@ -54,7 +58,7 @@ spec fn would_hold(
   direction: Direction,
 ) -> Bool {
   opaque
-  side: Direction = if direction is :lengthwise { :sideways } else { :lengthwise }
+  side = other_direction(direction)
   near = max(start_of(a, side), start_of(b, side))
   far = min(end_of(a, side), end_of(b, side))
   would_meet(a, b, direction) and any mm in near..far {
@@ -62,21 +66,21 @@ spec fn would_hold(
   }
 }
 
-// One of the four ways that a pallet could slide. Onward is toward the door or the right wall.
-data Slide { at: Size, direction: Direction, is_onward: Bool }
+// A pallet, by its position in the load, that's thrown one way.
+data Slide { at: Size, way: Way }
 
 // Whether a pallet can go that far without passing a wall, or a pallet that would hold it.
 spec fn can_slide(floor: Floor, load: [Placed], after_stop: Int, slide: Slide, mm: Int) -> Bool {
   opaque
   if not is_aboard(load, after_stop, slide.at) { return false }
-  direction = slide.direction
+  direction = slide.way.direction
   p = load[slide.at]
   start = start_of(p, direction)
   end = end_of(p, direction)
-  (if slide.is_onward { end + mm <= far_wall_of(floor, direction) } else { start - mm >= 0 })
+  (if slide.way.is_onward { end + mm <= far_wall_of(floor, direction) } else { start - mm >= 0 })
     and every i in 0..load.size {
       if is_aboard(load, after_stop, i) {
-        if slide.is_onward {
+        if slide.way.is_onward {
           not (end <= start_of(load[i], direction) < end + mm
             and would_hold(load, after_stop, p, load[i], direction))
         } else {
@@ -105,11 +109,11 @@ spec fn is_between_its_ends(floor: Floor, load: [Placed], after_stop: Int, gap: 
     })
 }
 
-// Whether a brace in this gap takes up all the room that a pallet has to slide.
+// Whether a brace in this gap takes up all the distance that a pallet could slide.
 spec fn stops(floor: Floor, load: [Placed], after_stop: Int, gap: Gap, slide: Slide) -> Bool {
   opaque
-  gap.direction == slide.direction
-    and (if slide.is_onward { gap.before } else { gap.after }) == slide.at
+  gap.direction == slide.way.direction
+    and (if slide.way.is_onward { gap.before } else { gap.after }) == slide.at
     and is_between_its_ends(floor, load, after_stop, gap)
     and can_slide(floor, load, after_stop, slide, gap.span.end - gap.span.start)
 }
@@ -140,7 +144,7 @@ spec data Throw { floor: Floor, load: List<Placed>, after_stop: Int, way: Way }
 // they have in common.
 spec fn is_gap(throw: Throw, gap: Gap) -> Bool {
   load = throw.load
-  side: Direction = if gap.direction is :lengthwise { :sideways } else { :lengthwise }
+  side = other_direction(gap.direction)
   some(a) = throw.way.pusher(gap) else return false
   b = throw.way.pushed(gap) else a
   gap.direction == throw.way.direction
@@ -273,15 +277,15 @@ pub proof fn no_brace_is_overlooked(load: [Placed], at: Size, gap: Gap, x: Int, 
 }
 
 // Whether some of a brace's width is clear of pallets, from one of its ends to the other.
-spec fn has_room(load: [Placed], after_stop: Int, gap: Gap) -> Bool {
+spec fn has_clear_width(load: [Placed], after_stop: Int, gap: Gap) -> Bool {
   opaque
   any mm in gap.face.start..gap.face.end {
     is_clear(load, after_stop, gap.direction, gap.span.start, gap.span.end, mm)
   }
 }
 
-spec fn have_room(load: [Placed], after_stop: Int, gaps: [Gap]) -> Bool {
-  every gap in gaps { has_room(load, after_stop, gap) }
+spec fn have_clear_width(load: [Placed], after_stop: Int, gaps: [Gap]) -> Bool {
+  every gap in gaps { has_clear_width(load, after_stop, gap) }
 }
 
 // The braces that are in when a crew has made a delivery, and put back those that it was told to.

@@ -3,7 +3,7 @@ part of braces
 
 // Returns the gaps that are too wide on one leg: first the lengthwise ones, and then the sideways.
 fn on_leg(truck: Truck, load: [Placed], after_stop: Int) -> List<Gap> {
-  claim if stowage.is_well_stowed(truck.floor, load) { have_room(load, after_stop, result) }
+  claim if stowage.is_well_stowed(truck.floor, load) { have_clear_width(load, after_stop, result) }
   claim every slide: Slide { is_braced(truck, load, after_stop, result, slide) }
   claim every gap in result { is_needed(truck, load, after_stop, gap) }
 
@@ -25,11 +25,13 @@ fn add_gaps(
   }
 
   claim if stowage.is_well_stowed(truck.floor, load) {
-    every gap in gaps { (old gaps).has(gap) or has_room(load, after_stop, gap) }
+    every gap in gaps {
+      (old gaps).has(gap) or has_clear_width(load, after_stop, gap)
+    }
   }
 
   claim every slide: Slide {
-    if slide.direction == direction { is_braced(truck, load, after_stop, gaps, slide) }
+    if slide.way.direction == direction { is_braced(truck, load, after_stop, gaps, slide) }
   }
 
   blocks = blocks_aboard(load, after_stop, direction)
@@ -37,20 +39,20 @@ fn add_gaps(
     invariant every i in 0..done {
       is_braced(truck, load, after_stop, gaps, Slide {
         at: blocks[i].at,
-        direction,
-        is_onward: false,
+        way: Way { direction, is_onward: false },
       })
         and is_braced(truck, load, after_stop, gaps, Slide {
           at: blocks[i].at,
-          direction,
-          is_onward: true,
+          way: Way { direction, is_onward: true },
         })
     }
 
     [before, after] = gaps_around(truck.floor, one, blocks, direction)
-    proof room_before_stops(truck, load, after_stop, direction, blocks, one, before)
-    proof room_after_stops(truck, load, after_stop, direction, blocks, one, after)
-    proof nearest_have_room(truck.floor, load, after_stop, direction, blocks, one, before, after)
+    proof nearest_before_stops(truck, load, after_stop, direction, blocks, one, before)
+    proof nearest_after_stops(truck, load, after_stop, direction, blocks, one, after)
+    proof nearest_have_clear_width(
+      truck.floor, load, after_stop, direction, blocks, one, before, after,
+    )
     if before.span.size() > truck.max_gap_mm { gaps.push_unique(before) }
     if after.span.size() > truck.max_gap_mm { gaps.push_unique(after) }
   }
@@ -60,8 +62,8 @@ fn add_gaps(
 fn gaps_around(floor: Floor, one: Block, blocks: [Block], direction: Direction) -> [Gap; 2] {
   proved require every other in blocks { other.face.start < other.face.end }
   proved require one.face.start < one.face.end
-  claim is_room_before(one, blocks, direction, result[0])
-  claim is_room_after(one, blocks, direction, far_wall_of(floor, direction), result[1])
+  claim is_nearest_before(one, blocks, direction, result[0])
+  claim is_nearest_after(one, blocks, direction, far_wall_of(floor, direction), result[1])
 
   // Only these could hold it, or stand between it and one that does.
   lane = blocks.filter(other => other.face.shared_with(one.face).size() > 0)
@@ -84,7 +86,7 @@ fn gaps_around(floor: Floor, one: Block, blocks: [Block], direction: Direction) 
         and blocks_hold(blocks, one, lane[i], direction))
     }
 
-    if not can_hold(one, other) { continue }
+    if not one.meets(other) { continue }
     proof lane_is_enough(one, blocks, lane, between(other, one, direction))
     proof lane_is_enough(one, blocks, lane, between(one, other, direction))
     if before.span.start < other.span.end <= span.start {

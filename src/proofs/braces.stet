@@ -2,7 +2,7 @@
 part of braces
 
 spec fn is_block_of(load: [Placed], after_stop: Int, direction: Direction, one: Block) -> Bool {
-  side: Direction = if direction is :lengthwise { :sideways } else { :lengthwise }
+  side = other_direction(direction)
   is_aboard(load, after_stop, one.at)
     and one.span.start == start_of(load[one.at], direction)
     and one.span.end == end_of(load[one.at], direction)
@@ -101,7 +101,7 @@ spec fn is_gap_before(one: Block, blocks: [Block], direction: Direction, gap: Ga
 }
 
 // Whether it runs from the nearest such thing.
-spec fn is_room_before(one: Block, blocks: [Block], direction: Direction, gap: Gap) -> Bool {
+spec fn is_nearest_before(one: Block, blocks: [Block], direction: Direction, gap: Gap) -> Bool {
   is_gap_before(one, blocks, direction, gap) and every other in blocks {
     not (gap.span.start < other.span.end <= gap.span.end
       and blocks_hold(blocks, other, one, direction))
@@ -130,7 +130,7 @@ spec fn is_gap_after(
     }
 }
 
-spec fn is_room_after(
+spec fn is_nearest_after(
   one: Block,
   blocks: [Block],
   direction: Direction,
@@ -143,7 +143,7 @@ spec fn is_room_after(
   }
 }
 
-proof fn room_before_stops(
+proof fn nearest_before_stops(
   truck: Truck,
   load: [Placed],
   after_stop: Int,
@@ -154,16 +154,16 @@ proof fn room_before_stops(
 ) {
   require are_blocks_of(load, after_stop, direction, blocks),
     is_block_of(load, after_stop, direction, one)
-  require is_room_before(one, blocks, direction, gap)
+  require is_nearest_before(one, blocks, direction, gap)
 
-  spec slide = Slide { at: one.at, direction, is_onward: false }
+  spec slide = Slide { at: one.at, way: Way { direction, is_onward: false } }
   claim stops(truck.floor, load, after_stop, gap, slide)
   claim if can_slide(truck.floor, load, after_stop, slide, truck.max_gap_mm + 1) {
     gap.span.end - gap.span.start > truck.max_gap_mm
   }
 }
 
-proof fn room_after_stops(
+proof fn nearest_after_stops(
   truck: Truck,
   load: [Placed],
   after_stop: Int,
@@ -174,9 +174,9 @@ proof fn room_after_stops(
 ) {
   require are_blocks_of(load, after_stop, direction, blocks),
     is_block_of(load, after_stop, direction, one)
-  require is_room_after(one, blocks, direction, far_wall_of(truck.floor, direction), gap)
+  require is_nearest_after(one, blocks, direction, far_wall_of(truck.floor, direction), gap)
 
-  spec slide = Slide { at: one.at, direction, is_onward: true }
+  spec slide = Slide { at: one.at, way: Way { direction, is_onward: true } }
   claim stops(truck.floor, load, after_stop, gap, slide)
   claim if can_slide(truck.floor, load, after_stop, slide, truck.max_gap_mm + 1) {
     gap.span.end - gap.span.start > truck.max_gap_mm

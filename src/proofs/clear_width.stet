@@ -36,11 +36,11 @@ proof fn middle_is_clear(throw: Throw, blocks: [Block], one: Block, other: Block
   }
 }
 
-proof fn wall_has_room(throw: Throw, blocks: [Block], one: Block) {
+proof fn wall_gap_has_clear_width(throw: Throw, blocks: [Block], one: Block) {
   require is_unheld(throw, blocks, one)
 
   spec gap = gap_to_wall(throw.floor, throw.way, one)
-  claim has_room(throw.load, throw.after_stop, gap)
+  claim has_clear_width(throw.load, throw.after_stop, gap)
 
   prove every other in blocks { not other.crosses(gap.span, middle_of(one)) } by {
     middle_is_clear(throw, blocks, one, other)
@@ -49,13 +49,13 @@ proof fn wall_has_room(throw: Throw, blocks: [Block], one: Block) {
   lines_agree(throw.load, throw.after_stop, throw.way.direction, blocks, gap.span, middle_of(one))
 }
 
-proof fn open_gap_has_room(load: [Placed], after_stop: Int, blocks: [Block], gap: Gap) {
+proof fn open_gap_has_clear_width(load: [Placed], after_stop: Int, blocks: [Block], gap: Gap) {
   require are_blocks_of(load, after_stop, gap.direction, blocks), is_open(gap, blocks)
 
-  claim has_room(load, after_stop, gap)
+  claim has_clear_width(load, after_stop, gap)
 }
 
-proof fn nearest_have_room(
+proof fn nearest_have_clear_width(
   floor: Floor,
   load: [Placed],
   after_stop: Int,
@@ -67,16 +67,16 @@ proof fn nearest_have_room(
 ) {
   require are_blocks_of(load, after_stop, direction, blocks),
     is_block_of(load, after_stop, direction, one)
-  require is_room_before(one, blocks, direction, before)
-  require is_room_after(one, blocks, direction, far_wall_of(floor, direction), after)
+  require is_nearest_before(one, blocks, direction, before)
+  require is_nearest_after(one, blocks, direction, far_wall_of(floor, direction), after)
 
   claim if stowage.is_well_stowed(floor, load) {
-    has_room(load, after_stop, before) and has_room(load, after_stop, after)
+    has_clear_width(load, after_stop, before) and has_clear_width(load, after_stop, after)
   }
 
   if stowage.is_well_stowed(floor, load) {
     if before.before is none {
-      wall_has_room(
+      wall_gap_has_clear_width(
         Throw { floor, load, after_stop, way: Way { direction, is_onward: false } },
         blocks,
         one,
@@ -84,7 +84,7 @@ proof fn nearest_have_room(
     }
 
     if after.after is none {
-      wall_has_room(
+      wall_gap_has_clear_width(
         Throw { floor, load, after_stop, way: Way { direction, is_onward: true } },
         blocks,
         one,
@@ -94,27 +94,33 @@ proof fn nearest_have_room(
 }
 
 // If any block would hold this one, the line through it is tighter than an open gap to the wall.
-proof fn travel_has_room(throw: Throw, blocks: [Block], travels: [Travel], braced: [Gap], at: Int) {
+proof fn travel_has_clear_width(
+  throw: Throw,
+  blocks: [Block],
+  travels: [Travel],
+  braced: [Gap],
+  at: Int,
+) {
   require stowage.is_well_stowed(throw.floor, throw.load),
-    have_room(throw.load, throw.after_stop, braced)
+    have_clear_width(throw.load, throw.after_stop, braced)
   require are_in_order(throw, blocks), are_travels(throw.floor, throw.way, blocks, travels, braced)
   require 0 <= at < travels.size
 
-  claim has_room(throw.load, throw.after_stop, travels[at].gap)
+  claim has_clear_width(throw.load, throw.after_stop, travels[at].gap)
 
   way = throw.way
   if travels[at].pushed is not none {
-    open_gap_has_room(throw.load, throw.after_stop, blocks, travels[at].gap)
+    open_gap_has_clear_width(throw.load, throw.after_stop, blocks, travels[at].gap)
   } else if not braced.has(travels[at].gap) {
     prove every i in 0..at { not is_held(way, blocks, blocks[at], blocks[i]) }
 
-    wall_has_room(throw, blocks, blocks[at])
+    wall_gap_has_clear_width(throw, blocks, blocks[at])
   }
 }
 
 // A delivery only takes pallets away.
-proof fn room_stays(load: [Placed], earlier: Int, later: Int, gaps: [Gap]) {
-  require earlier <= later, have_room(load, earlier, gaps)
+proof fn width_stays_clear(load: [Placed], earlier: Int, later: Int, gaps: [Gap]) {
+  require earlier <= later, have_clear_width(load, earlier, gaps)
 
-  claim have_room(load, later, gaps)
+  claim have_clear_width(load, later, gaps)
 }

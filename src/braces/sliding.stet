@@ -34,25 +34,20 @@ fn add_gaps(
     if slide.way.direction == direction { is_braced(truck, load, after_stop, gaps, slide) }
   }
 
+  spec back = Way { direction, is_onward: false }
+  spec onward = Way { direction, is_onward: true }
   blocks = blocks_aboard(load, after_stop, direction)
   for done, one in blocks {
     invariant every i in 0..done {
-      is_braced(truck, load, after_stop, gaps, Slide {
-        at: blocks[i].at,
-        way: Way { direction, is_onward: false },
-      })
-        and is_braced(truck, load, after_stop, gaps, Slide {
-          at: blocks[i].at,
-          way: Way { direction, is_onward: true },
-        })
+      is_braced(truck, load, after_stop, gaps, Slide { at: blocks[i].at, way: back })
+        and is_braced(truck, load, after_stop, gaps, Slide { at: blocks[i].at, way: onward })
     }
 
     [before, after] = gaps_around(truck.floor, one, blocks, direction)
-    proof nearest_before_stops(truck, load, after_stop, direction, blocks, one, before)
-    proof nearest_after_stops(truck, load, after_stop, direction, blocks, one, after)
-    proof nearest_have_clear_width(
-      truck.floor, load, after_stop, direction, blocks, one, before, after,
-    )
+    proof nearest_gap_stops(truck, load, after_stop, back, blocks, one, before)
+    proof nearest_gap_stops(truck, load, after_stop, onward, blocks, one, after)
+    proof nearest_has_clear_width(truck.floor, load, after_stop, back, blocks, one, before)
+    proof nearest_has_clear_width(truck.floor, load, after_stop, onward, blocks, one, after)
     if before.span.size() > truck.max_gap_mm { gaps.push_unique(before) }
     if after.span.size() > truck.max_gap_mm { gaps.push_unique(after) }
   }
@@ -62,8 +57,10 @@ fn add_gaps(
 fn gaps_around(floor: Floor, one: Block, blocks: [Block], direction: Direction) -> [Gap; 2] {
   proved require every other in blocks { other.face.start < other.face.end }
   proved require one.face.start < one.face.end
-  claim is_nearest_before(one, blocks, direction, result[0])
-  claim is_nearest_after(one, blocks, direction, far_wall_of(floor, direction), result[1])
+  spec back = Way { direction, is_onward: false }
+  spec onward = Way { direction, is_onward: true }
+  claim is_nearest_gap(floor, back, blocks, one, result[0])
+  claim is_nearest_gap(floor, onward, blocks, one, result[1])
 
   // Only these could hold it, or stand between it and one that does.
   lane = blocks.filter(other => other.face.shared_with(one.face).size() > 0)
@@ -72,19 +69,10 @@ fn gaps_around(floor: Floor, one: Block, blocks: [Block], direction: Direction) 
   var before = gap_to_wall(floor, Way { direction, is_onward: false }, one)
   var after = gap_to_wall(floor, Way { direction, is_onward: true }, one)
   for done, other in lane {
-    invariant is_gap_before(one, blocks, direction, before)
-    invariant is_gap_after(one, blocks, direction, far_wall_of(floor, direction), after)
-
-    // None of the blocks so far is nearer on either side, and would hold it.
-    invariant every i in 0..done {
-      not (before.span.start < lane[i].span.end <= span.start
-        and blocks_hold(blocks, lane[i], one, direction))
-    }
-
-    invariant every i in 0..done {
-      not (span.end <= lane[i].span.start < after.span.end
-        and blocks_hold(blocks, one, lane[i], direction))
-    }
+    invariant is_gap_ahead(floor, back, blocks, one, before)
+    invariant is_gap_ahead(floor, onward, blocks, one, after)
+    invariant every i in 0..done { not is_held_sooner(back, blocks, one, lane[i], before) }
+    invariant every i in 0..done { not is_held_sooner(onward, blocks, one, lane[i], after) }
 
     if not one.meets(other) { continue }
     proof lane_is_enough(one, blocks, lane, between(other, one, direction))

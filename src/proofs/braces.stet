@@ -38,8 +38,9 @@ spec fn is_open(gap: Gap, blocks: [Block]) -> Bool {
   any mm in gap.face.start..gap.face.end { passes_all(blocks, gap.span, mm) }
 }
 
-spec fn blocks_hold(blocks: [Block], first: Block, second: Block, direction: Direction) -> Bool {
-  blocks_meet(first, second) and is_open(between(first, second, direction), blocks)
+// Whether a block that's thrown this way would be held by another.
+spec fn is_held(way: Way, blocks: [Block], one: Block, other: Block) -> Bool {
+  blocks_meet(one, other) and is_open(gap_to(way, one, other), blocks)
 }
 
 proof fn lane_is_enough(one: Block, blocks: [Block], lane: [Block], gap: Gap) {
@@ -70,113 +71,67 @@ proof fn lines_agree(
 proof fn holds_agree(
   load: [Placed],
   after_stop: Int,
-  direction: Direction,
+  way: Way,
   blocks: [Block],
-  first: Block,
-  second: Block,
+  one: Block,
+  other: Block,
 ) {
-  require are_blocks_of(load, after_stop, direction, blocks)
-  require is_block_of(load, after_stop, direction, first),
-    is_block_of(load, after_stop, direction, second)
+  require are_blocks_of(load, after_stop, way.direction, blocks)
+  require is_block_of(load, after_stop, way.direction, one)
+  require is_block_of(load, after_stop, way.direction, other)
 
-  claim blocks_hold(blocks, first, second, direction)
-    == would_hold(load, after_stop, load[first.at], load[second.at], direction)
-}
-
-// Whether a gap runs up to a block from a wall, or from a block that would hold it.
-spec fn is_gap_before(one: Block, blocks: [Block], direction: Direction, gap: Gap) -> Bool {
-  gap.direction == direction
-    and gap.after == one.at
-    and gap.span.end == one.span.start
-    and gap.span.start >= 0
-    and if gap.before is some(at) {
-      gap.span.start <= gap.span.end and any other in blocks {
-        other.at == at
-          and gap == between(other, one, direction)
-          and blocks_hold(blocks, other, one, direction)
-      }
+  claim is_held(way, blocks, one, other)
+    == if way.is_onward {
+      would_hold(load, after_stop, load[one.at], load[other.at], way.direction)
     } else {
-      gap.span.start == 0 and gap.face == one.face
+      would_hold(load, after_stop, load[other.at], load[one.at], way.direction)
     }
 }
 
-// Whether it runs from the nearest such thing.
-spec fn is_nearest_before(one: Block, blocks: [Block], direction: Direction, gap: Gap) -> Bool {
-  is_gap_before(one, blocks, direction, gap) and every other in blocks {
-    not (gap.span.start < other.span.end <= gap.span.end
-      and blocks_hold(blocks, other, one, direction))
-  }
+// How far a block is thrown before it reaches another. It's negative unless that lies ahead of it.
+spec fn distance(way: Way, one: Block, other: Block) -> Int {
+  if way.is_onward { other.span.start - one.span.end } else { one.span.start - other.span.end }
 }
 
-spec fn is_gap_after(
-  one: Block,
-  blocks: [Block],
-  direction: Direction,
-  far_wall: Int,
-  gap: Gap,
-) -> Bool {
-  gap.direction == direction
-    and gap.before == one.at
-    and gap.span.start == one.span.end
-    and gap.span.end <= far_wall
-    and if gap.after is some(at) {
-      gap.span.start <= gap.span.end and any other in blocks {
-        other.at == at
-          and gap == between(one, other, direction)
-          and blocks_hold(blocks, one, other, direction)
-      }
+// Whether a gap runs from a block to the wall that it's thrown at, or to one that would hold it.
+spec fn is_gap_ahead(floor: Floor, way: Way, blocks: [Block], one: Block, gap: Gap) -> Bool {
+  some(at) = way.pushed(gap) else return gap == gap_to_wall(floor, way, one)
+  gap.span.start <= gap.span.end
+    and (if way.is_onward {
+      gap.span.end <= far_wall_of(floor, way.direction)
     } else {
-      gap.span.end == far_wall and gap.face == one.face
+      gap.span.start >= 0
+    })
+    and any other in blocks {
+      other.at == at and gap == gap_to(way, one, other) and is_held(way, blocks, one, other)
     }
 }
 
-spec fn is_nearest_after(
-  one: Block,
-  blocks: [Block],
-  direction: Direction,
-  far_wall: Int,
-  gap: Gap,
-) -> Bool {
-  is_gap_after(one, blocks, direction, far_wall, gap) and every other in blocks {
-    not (gap.span.start <= other.span.start < gap.span.end
-      and blocks_hold(blocks, one, other, direction))
-  }
+// Whether another block would hold this one before it had crossed a gap.
+spec fn is_held_sooner(way: Way, blocks: [Block], one: Block, other: Block, gap: Gap) -> Bool {
+  0 <= distance(way, one, other) < gap.span.end - gap.span.start
+    and is_held(way, blocks, one, other)
 }
 
-proof fn nearest_before_stops(
+spec fn is_nearest_gap(floor: Floor, way: Way, blocks: [Block], one: Block, gap: Gap) -> Bool {
+  is_gap_ahead(floor, way, blocks, one, gap)
+    and every other in blocks { not is_held_sooner(way, blocks, one, other, gap) }
+}
+
+proof fn nearest_gap_stops(
   truck: Truck,
   load: [Placed],
   after_stop: Int,
-  direction: Direction,
+  way: Way,
   blocks: [Block],
   one: Block,
   gap: Gap,
 ) {
-  require are_blocks_of(load, after_stop, direction, blocks),
-    is_block_of(load, after_stop, direction, one)
-  require is_nearest_before(one, blocks, direction, gap)
+  require are_blocks_of(load, after_stop, way.direction, blocks)
+  require is_block_of(load, after_stop, way.direction, one)
+  require is_nearest_gap(truck.floor, way, blocks, one, gap)
 
-  spec slide = Slide { at: one.at, way: Way { direction, is_onward: false } }
-  claim stops(truck.floor, load, after_stop, gap, slide)
-  claim if can_slide(truck.floor, load, after_stop, slide, truck.max_gap_mm + 1) {
-    gap.span.end - gap.span.start > truck.max_gap_mm
-  }
-}
-
-proof fn nearest_after_stops(
-  truck: Truck,
-  load: [Placed],
-  after_stop: Int,
-  direction: Direction,
-  blocks: [Block],
-  one: Block,
-  gap: Gap,
-) {
-  require are_blocks_of(load, after_stop, direction, blocks),
-    is_block_of(load, after_stop, direction, one)
-  require is_nearest_after(one, blocks, direction, far_wall_of(truck.floor, direction), gap)
-
-  spec slide = Slide { at: one.at, way: Way { direction, is_onward: true } }
+  spec slide = Slide { at: one.at, way }
   claim stops(truck.floor, load, after_stop, gap, slide)
   claim if can_slide(truck.floor, load, after_stop, slide, truck.max_gap_mm + 1) {
     gap.span.end - gap.span.start > truck.max_gap_mm

@@ -5,10 +5,6 @@ part of braces
 
 spec fn middle_of(one: Block) -> Int { one.face.start + (one.face.end - one.face.start) / 2 }
 
-spec fn distance(way: Way, one: Block, other: Block) -> Int {
-  if way.is_onward { other.span.start - one.span.end } else { one.span.start - other.span.end }
-}
-
 // Whether nothing but the wall would stop a block.
 spec fn is_unheld(throw: Throw, blocks: [Block], one: Block) -> Bool {
   stowage.is_well_stowed(throw.floor, throw.load)
@@ -55,41 +51,23 @@ proof fn open_gap_has_clear_width(load: [Placed], after_stop: Int, blocks: [Bloc
   claim has_clear_width(load, after_stop, gap)
 }
 
-proof fn nearest_have_clear_width(
+proof fn nearest_has_clear_width(
   floor: Floor,
   load: [Placed],
   after_stop: Int,
-  direction: Direction,
+  way: Way,
   blocks: [Block],
   one: Block,
-  before: Gap,
-  after: Gap,
+  gap: Gap,
 ) {
-  require are_blocks_of(load, after_stop, direction, blocks),
-    is_block_of(load, after_stop, direction, one)
-  require is_nearest_before(one, blocks, direction, before)
-  require is_nearest_after(one, blocks, direction, far_wall_of(floor, direction), after)
+  require are_blocks_of(load, after_stop, way.direction, blocks)
+  require is_block_of(load, after_stop, way.direction, one)
+  require is_nearest_gap(floor, way, blocks, one, gap)
 
-  claim if stowage.is_well_stowed(floor, load) {
-    has_clear_width(load, after_stop, before) and has_clear_width(load, after_stop, after)
-  }
+  claim if stowage.is_well_stowed(floor, load) { has_clear_width(load, after_stop, gap) }
 
-  if stowage.is_well_stowed(floor, load) {
-    if before.before is none {
-      wall_gap_has_clear_width(
-        Throw { floor, load, after_stop, way: Way { direction, is_onward: false } },
-        blocks,
-        one,
-      )
-    }
-
-    if after.after is none {
-      wall_gap_has_clear_width(
-        Throw { floor, load, after_stop, way: Way { direction, is_onward: true } },
-        blocks,
-        one,
-      )
-    }
+  if stowage.is_well_stowed(floor, load) and way.pushed(gap) is none {
+    wall_gap_has_clear_width(Throw { floor, load, after_stop, way }, blocks, one)
   }
 }
 

@@ -5,11 +5,6 @@ spec fn nearness(way: Way, one: Block) -> Int {
   if way.is_onward { -one.span.start } else { one.span.end }
 }
 
-// Whether a block that's thrown this way would be held by another.
-spec fn is_held(way: Way, blocks: [Block], one: Block, other: Block) -> Bool {
-  blocks_meet(one, other) and is_open(gap_to(way, one, other), blocks)
-}
-
 // Whether the next block's travel is that of some line: its own gap, and then an earlier travel.
 spec fn is_reached(
   floor: Floor,
@@ -215,8 +210,7 @@ proof fn gap_is_tried(throw: Throw, blocks: [Block], at: Int, gap: Gap) {
     gap == gap_to_wall(throw.floor, throw.way, blocks[at])
   }
 
-  holds_agree(throw.load, throw.after_stop, throw.way.direction, blocks, blocks[at], blocks[next])
-  holds_agree(throw.load, throw.after_stop, throw.way.direction, blocks, blocks[next], blocks[at])
+  holds_agree(throw.load, throw.after_stop, throw.way, blocks, blocks[at], blocks[next])
 }
 
 proof fn no_line_is_tighter(

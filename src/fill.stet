@@ -197,9 +197,7 @@ fn with_reasons(
   }
 
   var waiting = List<Waiting>()
-  for at, order in line {
-    invariant waiting.size == at
-
+  for order in line {
     reason = trials.why_refused(truck, load_with(listed, line, order), effort)
     waiting.push(Waiting { order, pallets: orders.pallets_of(listed, order), reason })
   }

@@ -39,8 +39,10 @@ fn brace_one_way(truck: Truck, load: [Placed], after_stop: Int, way: Way, edit b
 
   var travels = List<Travel>()
   while travels.size < blocks.size {
-    // Each travel so far is exact for the braces so far, and is within the limit.
+    // Each travel so far is exact for the braces so far.
     invariant are_travels(throw.floor, way, blocks, travels, braced)
+
+    // One that's over the limit is never kept.
     invariant every travel in travels { travel.mm <= truck.max_gap_mm }
 
     travel = next_travel(truck.floor, way, blocks, travels, braced)

@@ -71,6 +71,8 @@ fn gaps_around(floor: Floor, one: Block, blocks: [Block], direction: Direction) 
   for done, other in lane {
     invariant is_gap_ahead(floor, back, blocks, one, before)
     invariant is_gap_ahead(floor, onward, blocks, one, after)
+
+    // None of the blocks so far is nearer on either side, and would hold it.
     invariant every i in 0..done { not is_held_sooner(back, blocks, one, lane[i], before) }
     invariant every i in 0..done { not is_held_sooner(onward, blocks, one, lane[i], after) }
 

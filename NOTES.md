@@ -46,7 +46,7 @@
 - A pallet that slides pushes each one that would hold it, until any line of them is tight against a
   wall or the door. A braced gap counts as closed while both its ends are aboard. Lines are braced
   forward, back, left and then right, beginning with the pallets nearest the wall that they'd be
-  thrown at.
+  thrown at. Of a line's equally wide gaps, the one nearest the front wall or the left wall is braced.
 - A gap that's marked "narrow gaps add up" can be over `max_gap_mm`, if each of its pallets has
   something nearer. It isn't listed again when that leaves, since its brace is in.
 - A brace takes up its whole gap, as the diagram would shade it. It comes out if any of that lies

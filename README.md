@@ -1,10 +1,17 @@
 # axleplan
 
-Positions pallets along a trailer's floor so that every axle stays within its limits, at departure
-and after each delivery. It arranges rows, turns pallets where that helps, and chooses a hole for the
-sliding rear axles. It prints the axle weights for every leg, a floor diagram, a loading order and
-the gaps that need braces, with those to put back after a delivery. If the dock holds more than one
-truck can take, `--fill` chooses the orders that go.
+A truck can be under its total weight limit and still overload one axle, sometimes only after freight
+comes off. axleplan is a command for a shipping planner, which positions pallets along a trailer's
+floor so that every axle stays within its limits, at departure and after each delivery.
+
+It arranges rows, turns pallets where that helps, and chooses a hole for the sliding rear axles. It
+prints the axle weights for every leg, a floor diagram, a loading order and the gaps that need
+braces, with those to put back after a delivery. If the dock holds more than one truck can take,
+`--fill` chooses the orders that go.
+
+## Planning a load
+Build the command, and give it a file that describes the truck and one that lists the pallets. Run
+these from the project's folder:
 
     stet build -o tmp/axleplan
     tmp/axleplan examples/truck.json examples/pallets.csv
@@ -63,6 +70,9 @@ The second takes those four, and its page ends with `LEFT BEHIND: none`.
 existing FILE, but never an input, and a refusal leaves it untouched. If only some of a line's pallets
 wait, the line is there once, with their number as its `quantity`.
 
+**Don't send the page to the `--rest` file.** `--rest out.txt > out.txt` exits with 0, and leaves only
+the next truck's list in out.txt, so the page is lost.
+
 These times are on four cores, and may be three times as long on one. What takes the time is a search
 that gives up: about a second for 30 pallets, and five for 160. Like pallets share one such search,
 whether they have one line or a line each, and it's run again after each order that's taken.
@@ -88,8 +98,9 @@ floor 2,400 mm wide, 29 `must` pallets of 1,219 by 1,016 mm and 100 unlike other
 - **A line that's split between two trucks is numbered afresh on the second.** If `RESIN-18` to
   `RESIN-20` wait, the `--rest` file has `RESIN` with a quantity of 3, and the second truck's page
   calls them `RESIN-1` to `RESIN-3`. Give the line an `order` to keep it together.
-- **Any pallet is taken to hold any other,** since a weight doesn't tell its strength. A 20 kg carton
-  with a brace behind it counts as holding 3,000 kg, so check that light freight can take the push.
+- **Any pallet is taken to hold any other that it meets** along at least a fifth of the shorter of
+  their facing sides, since a weight doesn't tell its strength. A 20 kg carton with a brace behind it
+  counts as holding 3,000 kg, so check that light freight can take the push.
 - **A brace's gap may be partly obstructed, or cross another brace.** It's listed if any of its width
   is clear, even a millimeter, so the crew may have to fit a narrower one. If the pallets between two
   others leave none of their shared width clear, those two don't hold each other, and each is braced
@@ -117,10 +128,10 @@ or one line for several like ones.
 | `priority` | Optional. With `--fill`, `must` is most urgent, then 1, 2 and so on, and a blank is last. An order is as urgent as its most urgent pallet. |
 | `quantity` | Optional. How many pallets the line stands for, from 1 to 100. A blank means 1, and a single pallet keeps its id. `COIL` with 3 gives `COIL-1`, `COIL-2` and `COIL-3`, just as if each had its own line there. |
 
-In an `id` or an `order`, every Unicode space (category Zs), such as a no-break space, counts as a
-plain one. It's dropped at either end, and inside a name it's matched and printed as a plain space.
-All other characters are matched exactly, even invisible ones. So `so-1` isn't `SO-1`, and nor is
-`SO-1` with a zero-width space (U+200B) after it.
+In an `id` or an `order`, and nowhere else, every Unicode space (category Zs), such as a no-break
+space, counts as a plain one. It's dropped at either end, and inside a name it's matched and printed
+as a plain space. All other characters are matched exactly, even invisible ones. So `so-1` isn't
+`SO-1`, and nor is `SO-1` with a zero-width space (U+200B) after it.
 
 **The truck** is a JSON file, as in [examples/truck.json](examples/truck.json). Positions are
 measured back from the inside of the trailer's front wall, to the middle of a group of axles.
@@ -135,89 +146,65 @@ measured back from the inside of the trailer's front wall, to the middle of a gr
 | `max_total_kg` | The whole vehicle's limit. |
 | `max_gap_mm` | Optional. How far a pallet may move, even by pushing others, without a brace. The default is 100. |
 
-## How sure it is
-**Checked on every run, by a check that's proved to pass only a plan in which:**
-- Every listed pallet, or with `--fill` every one that goes, appears once, wholly on the floor,
-  overlaps no other, and is turned only if it may be.
+## What's proved, and what's only tested
+### Checked on every run
+A plan is printed only once it has passed a check, and that check is proved to ensure three things.
+- Every pallet that goes appears once, wholly on the floor, overlaps no other, and is turned only if
+  it may be.
 - No pallet has freight for a later stop between it and the door.
 - The slider is in one of its holes, and every group of axles and the whole vehicle are within their
-  limits at departure and after each stop. That's so both before and after rounding.
+  limits on every leg, both before and after rounding.
 
-**Proved,** for any truck and pallets once they've been read:
-- **The weights.** On every leg of a plan, the exact axle weights obey the laws of balance for the
-  pallets still aboard, with the truck standing on level ground. The rounded weights are each less
-  than a kilogram from those, and add up to the empty truck plus its freight, to the kilogram.
-- **"No plan is possible".** Exit code 1 is given only if no hole and no placing of the pallets, in
-  whole millimeters, keeps the rules above, and the reason that's chosen is true. The converse isn't
-  promised: some impossible loads get code 3. The message's wording is only tested. With `--fill`,
-  it's about the whole list, or just the `must` orders, and another choice of orders may have a plan.
-- **What `--fill` chooses.**
-  - Every listed pallet is either in the plan or left behind, once. No order is split, and no `must`
-    order is left behind. If the whole list gets a plan, nothing waits.
-  - An order waits only if the search refuses it together with the final load, and its reason is that
-    refusal. It's called impossible only if that is.
-  - The shortcuts change no answer. A load that's taken early does get a plan from the whole search,
-    and a refusal that's remembered from like pallets is the one that the search would give.
-  - At the start, no order is in line behind a less urgent one. Each step takes the first in line
-    that gets a plan.
-  - The rest of "urgency decides" is only tested: that the line stays in order from step to step,
-    which of equals is ahead, and that you're refused only when no order could be taken.
-- **The braces,** if the crew fits every one. A brace counts until a pallet at either end leaves, or
-  it's taken out for a delivery. A pallet counts as stopped by a wall, the door, or another pallet if
-  the two meet along at least a fifth of the shorter of their facing sides, and the pallets between
-  them leave some of that width clear.
-  - No listed brace has pallets standing across its whole width. At least a millimeter of it is clear
-    from end to end, and no more is promised. It may still cross another brace.
-  - On every leg, a gap has a brace of its size if a pallet could slide straight ahead, back or
-    sideways into it by more than `max_gap_mm`.
-  - On no leg can a pallet move more than `max_gap_mm` in any of those four directions, even by
-    pushing others.
-  - A gap is braced only if a pallet could slide too far into it, or it's in a line of gaps that add
-    up to too much. In such a line the widest open gap is braced, and of equals, the one nearest the
-    front wall or the left wall.
-  - The braces to put back at a stop are just those that lie between the door and a pallet for that
-    stop, and whose ends both stay aboard.
-  - Printing and shading the braces that were found, their order, and that none is listed twice for
-    a stop or while it's in, are only tested.
-- **The page.** It's for the plan that passed the check, and names that plan's hole, by number and
-  position. Each leg has a row with its weights, and each pallet has one with its id, stop, weight,
-  position, sides and turn. Lining those rows up under their headings is only tested, and so is the
-  text from `LEFT BEHIND` on.
+### Proved
+These hold for any truck and pallets once they've been read. The proofs don't rule out a crash.
+- **The weights are right** for a truck on level ground. Each is less than a kilogram from what the
+  laws of balance give, and they add up to the empty truck plus its freight, to the kilogram.
+- **Exit code 1 is given only if no plan exists** in whole millimeters, and its reason is true. Some
+  impossible loads get code 3 instead. With `--fill`, the code is about the whole list or just the
+  `must` orders, and another choice of orders may have a plan.
+- **`--fill` loses no pallet, splits no order and leaves no `must` order.** If the whole list gets a
+  plan, nothing waits. An order waits only if the search refuses it together with the final load, and
+  is called impossible only if that is. The line starts in order of urgency, each step takes the
+  first in line that gets a plan, and the shortcuts that save time change no answer.
+- **If the crew fits every brace, no pallet can move more than `max_gap_mm`** straight ahead, back or
+  sideways on any leg, even by pushing others. Each gap that one could slide too far into has a
+  brace. Any other brace is in the widest open gap of a line whose gaps add up to too much.
+- **Each brace has at least a millimeter of its width clear.** Those to put back at a stop are just
+  the ones that lie between the door and a pallet for that stop, and whose ends both stay aboard.
+- **The page is for the plan that passed the check.** It names that plan's hole. Each leg has a row
+  with its weights, and each pallet has one with its id, stop, weight, position, sides and turn.
+- **No two pallets of an accepted list share a name.**
 
-**Proved of the list:** it's accepted only if no two of its pallets share a name.
-
-**Partly proved:** a line stands for `quantity` like pallets, named as above. The step that copies
-and names them is proved. That it's given your line's own count, sizes and weight, and that every
-copy reaches the list, is only tested.
-
-The proofs are about runs that finish. They don't rule out a crash.
-
-**Only tested:**
-- Reading the files, and writing the `--rest` file. That includes that a list with quantities gives
-  the same pallets, in the same order, as one with a line for each, and so the same page; that just
-  the lines whose ids or names clash are refused; that every kind of space in a name is read as a
-  plain one; and that `--rest` counts each line's waiting pallets.
-- The page as a whole. A test reads the printed text back, and checks it against the truck and the
-  list with its own arithmetic: that the hole and the positions give the weights, that the pallets
-  can be loaded in that order and leave at their stops, that a crew which follows the list of
-  braces leaves nothing loose, has room for each and fits none for nothing, and the totals, the
-  limits and the freight's center. It's run on the search's plans, and on randomly scattered or crowded ones.
-- How long `--fill` takes, on docks like the first five in the table above, and on drawn ones.
-- The diagram, on a few plans, and that its labels are always whole.
-- That the search finds a plan where there is one. It's tried on loads that were built around a
-  known plan, in rows or in lanes, with 5 kg and no floor to spare. It may miss one, most often where
-  long freight has to fill the floor in lanes, and it doesn't promise the fewest braces. It's proved
-  that each unit of `--effort` gets its own rounds of searching, but not that they help.
-- How near a search that gave up says that it came. Only one step is proved: the axle that's picked
-  from a try is the one that's furthest outside its limits on any leg, by that many kilograms.
+### Only tested
+- **Reading the files and writing the `--rest` file** are tested, including spaces in names and which
+  lines are refused. So is the rule that a list with quantities gets the page of its pallets on a line
+  each, of which only the step that copies and numbers a pallet is proved.
+- **The rest of the printed text** is tested: the tables' layout, the freight's center, the diagram,
+  what's left behind, the wording of refusals, and that the braces which were found are listed in
+  order and none twice. One test reads whole pages back, and checks them with its own arithmetic.
+- **Finding a plan where there is one** is tested on loads that were built around a known plan, with
+  5 kg and no floor to spare. The search may miss one, most often where long freight has to fill the
+  floor in lanes, and it doesn't promise the fewest braces. Each unit of `--effort` is proved to get
+  its own rounds of searching, but not to help.
+- **How near a search that gave up says that it came** is tested. Only picking the worst axle and leg
+  of a try is proved.
+- **The rest of "urgency decides"** is tested against a slow model: that the line stays in order,
+  which of equals is ahead, and that you're refused only when no order could be taken.
+- **How long `--fill` takes** is tested on docks like the first five in the table above, and on drawn
+  ones.
 
 ## The code
-`search` proposes loading orders, which `moves` varies, `rows` lays out, and `judge` scores against
-the `windows` that the axles allow. `plan` accepts the best only if it keeps the rules of `stowage`
-and `axles`. `report` prints it, with `diagram` and `braces`. That has two parts: `pushing` adds up
-narrow gaps, and `crew` says what the list of braces has to do. The lemmas are in src/proofs/, and
-src/page.tests is the test's reader of the printed page.
+`truck` and `sheets` read the two files, and `pallets` says what a pallet is. `search.find_plan`
+returns a plan or fails with a refusal. It makes the load into a `puzzle`, for which `schedule` runs
+rounds of `annealing`. In a round, `moves` varies a loading sequence, `rows` lays it out, and `judge`
+scores it against the `windows` that the axles allow. `plan` accepts the best only if it keeps the
+rules of `stowage` and `axles`, and if none is legal, `misses` says how near it came.
 
-`fill` chooses among the `orders` by asking `search` about parts of the list. `tiles` spares it the
-searches that can't succeed, and `trials` those that soon succeed or have already failed. A search
-is given only a `puzzle`, which is the same for loads of like pallets.
+`report` prints the page, with `diagram` and `braces`, whose rule is in src/braces/rule.stet. `fill`
+chooses among the customers' `orders` by asking `trials` about parts of the list. That has all the
+shortcuts, including `tiles`, which shows that a load overflows the floor. The lemmas are in
+src/proofs/.
+
+A module's tests are beside it. src/main.tests and src/end_to_end/ run the whole command on a
+simulated machine, src/page.tests reads a printed page back, and the scripts in test/ run the built
+program. To check a change, run `stet prove --thorough` and `stet test --thorough --scripts`.
